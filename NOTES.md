@@ -1,0 +1,15 @@
+# Notes
+
+## Open questions about the spec
+- **Is the folder one stream, or parallel partitions?** It's read as one stream, in order of name, so a watermark in one file also covers the files after it. That suits files that roll over. If partitions each write their own watermarks, a key that's early in a later partition would pass.
+- **Which side of its watermark does a key belong on?** After it, as the spec's words say: the window closes, and then its records are written. A pipeline that writes the watermark as a trailer will see every key reported as early.
+- **Does a later window's watermark close the earlier ones?** No. Window names have no order, so each window needs its own record. Where that never comes, the window's printed keys are early.
+- **What do the commit log and a watermark record look like?** The spec doesn't say. A commit is a line `KEY WINDOW`, and a watermark record is a line `WATERMARK WINDOW`.
+
+## Rules that must always hold
+1. Every committed key lands in exactly one group: clean, duplicated, missing or early. A key that's both duplicated and early is duplicated.
+2. A key is duplicated exactly when it occurs at two or more positions that don't overlap.
+3. A key that's printed before its window's watermark record is never called clean, and nor is one that's never printed.
+4. Parsing a key's hex text and printing it back gives the same text, in lowercase.
+5. No key is counted both as committed and as uncommitted.
+6. The audit passes only if every output file was read and nothing was wrong.
