@@ -1,0 +1,37 @@
+import ./commit_log { CommitLog }
+
+fn key(number: u64) -> Key { Key { low: number } }
+
+fn hex(number: u64) -> Text { keys.to_hex(key(number)) }
+
+// Commits key 0 to the first window, key 1 to the second, and so on.
+fn ledger_of(windows: [Str]) -> Ledger {
+  var log = CommitLog.new()
+  for number, window in windows { log.add_line("{hex(u64(number))} {window}") }
+  Ledger.new(log)
+}
+
+test "each finding says where to look" {
+  var ledger = ledger_of(["w1", "w2", "w1", "w1", "w1"])
+  ledger.record(key(0), Place { file: 0, line: 1, column: 4 })
+  ledger.close_window("w1", Place { file: 0, line: 2, column: 1 })
+  for line, number in [u64(1), 3, 3, 3, 4, 9] {
+    ledger.record(key(number), Place { file: 1, line: line + 1, column: 7 })
+  }
+
+  expect render(ledger, ["a", "b"]).lines() == [
+    "duplicated {hex(3)} window w1, at b:2:7 and b:3:7 and 1 more",
+    "missing {hex(2)} window w1",
+    "early {hex(0)} window w1, at a:1:4, before the watermark at a:2",
+    "early {hex(1)} window w2, at b:1:7, and no watermark closes its window",
+    "uncommitted {hex(9)} at b:6:7",
+    "FAIL: 5 committed (1 clean, 1 duplicated, 1 missing, 2 early), 1 uncommitted, 2 files read",
+  ]
+}
+
+test "a name can't forge a line of the report, or control the terminal" {
+  var ledger = ledger_of(["w\u{1b}"])
+  for line in 1..3 { ledger.record(key(0), Place { file: 0, line, column: 1 }) }
+  expect render(ledger, ["a\nPASS"]).lines()[0]
+    == "duplicated {hex(0)} window w\u{fffd}, at a\u{fffd}PASS:1:1 and a\u{fffd}PASS:2:1"
+}
