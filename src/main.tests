@@ -27,6 +27,16 @@ test "a watermark covers the files after it" with scenarios {
   with_tool(() => { expect run_command("log out") == passed(2) })
 }
 
+test "part-10 is read after part-9" with scenarios {
+  with_tool(() => {
+    write_file("out/part-1", "")
+    write_file("out/part-2", "")
+    write_file("out/part-9", "WATERMARK w1\nWATERMARK w2\n")
+    write_file("out/part-10", "{a} {b}")
+    expect run_command("log out") == passed(4)
+  })
+}
+
 test "a replay is found, even in a hidden subfolder" with scenarios {
   with_tool(() => {
     write_file("out/.retry/part-1", "again {a}")

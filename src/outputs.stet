@@ -1,6 +1,8 @@
 // Decides which files in the output folder are read, and in what order.
 import io
 
+const digits = ascii_set("0123456789")
+
 pub data NotRegularFile { name: Text }
 
 // Reading a link could count a file twice, and skipping it could hide a duplicate, so it's refused.
@@ -14,5 +16,28 @@ pub fn list(folder: Path, commit_log: Path) -> List<io.WalkEntry> {
     if not io.is_same_file(entry.path, commit_log) { files.push(entry) }
   }
 
+  files.sort_by(file => order_of(file.name))
   files
+}
+
+// Sorts paths folder by folder, with numbers by their value, so that part-9 comes before part-10.
+// Names that differ only in leading zeros tie, and stay in the walk's order, which is by bytes.
+fn order_of(path: [u8]) -> List<Int> {
+  var order = List<Int>(), at = 0
+  while at < path.size {
+    end = path.skip(at, digits)
+    if end == at {
+      order.push(if path[at] == '/' { -1 } else { Int(path[at]) })
+      at += 1
+      continue
+    }
+
+    // A number can have any length, so it's compared by its length and then its digits.
+    number = path[path.skip(at, "0")..end]
+    order.extend([Int(u8('0')), number.size])
+    for digit in number { order.push(Int(digit)) }
+    at = end
+  }
+
+  order
 }
