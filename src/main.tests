@@ -90,3 +90,89 @@ test "a report that nobody receives isn't a pass" with scenarios {
     expect process.wait_for_exit(1m) == 2
   })
 }
+
+// The pieces that generated outputs are made of. They're joined with nothing between them, so keys
+// touch, overlap and form by accident.
+table Piece      | text: Str {
+  plain_key      | "0123456789abcdef0123456789abcde0"
+  upper_key      | "0123456789ABCDEF0123456789ABCDE0"
+  periodic_key   | "abababababababababababababababab"
+  period         | "ab"
+  half_of_zeros  | "0000000000000000"
+  stranger       | " 99999999999999999999999999999999 "
+  space          | " "
+  line_break     | "\n"
+  watermark_1    | "\nWATERMARK w1\n"
+  watermark_2    | "\nWATERMARK w2\n"
+  open_watermark | "\nWATERMARK "
+}
+
+const commits: List<(Str, Str)> = [
+  (Piece.plain_key.text, "w1"),
+  (Piece.periodic_key.text, "w2"),
+  ("00000000000000000000000000000000", "w1"),
+]
+
+// The model follows the spec's words, tries every position, and calls none of the program's code.
+fn model_group(key: Str, window: Str, output: Str) -> Str {
+  var positions = List<Int>(), closed_at: Int? = none, offset = 0
+  for line in output.split('\n') {
+    for at in 0..line.size {
+      if line[at..].lower_ascii().starts_with(key) { positions.push(offset + at) }
+    }
+
+    if closed_at is none and line.words().list() == ["WATERMARK", window] { closed_at = offset }
+    offset += line.size + 1
+  }
+
+  if positions.is_empty() { return "missing" }
+  if positions.any(one => positions.any(other => other >= one + 32)) { return "duplicated" }
+  if closed_at is some(at) and positions.all(position => position > at) { "clean" } else { "early" }
+}
+
+fn model_uncommitted(output: Str) -> List<Text> {
+  var found = List<Text>()
+  for line in output.lines() {
+    if line.words().list() is ["WATERMARK", _] { continue }
+    var only_hex = ""
+    for c in line.lower_ascii().bytes {
+      only_hex.push(if c is '0'..='9' | 'a'..='f' { c } else { ' ' })
+    }
+
+    for word in only_hex.words() {
+      if word.size == 32 and not commits.any(((key, _)) => key == word) { found.push_unique(word) }
+    }
+  }
+
+  found
+}
+
+test "the findings, the counts and the exit code match a plain model" (
+  first: List<Piece>,
+  second: List<Piece>,
+) with scenarios {
+  texts = [first, second].map(pieces => pieces.map(piece => piece.text).join(""))
+  output = texts.join("\n")
+  var findings = List<Text>(), counts = List<Text>()
+  for group in ["clean", "duplicated", "missing", "early"] {
+    members = commits.filter(((key, window)) => model_group(key, window, output) == group)
+    counts.push("{members.size} {group}")
+    if group != "clean" { findings.append(members.map(((key, _)) => "{group} {key}")) }
+  }
+
+  uncommitted = model_uncommitted(output)
+  findings.append(uncommitted.map(key => "uncommitted {key}"))
+  (verdict, exit_code) = if findings.is_empty() { ("PASS", 0) } else { ("FAIL", 1) }
+
+  with_tool(() => {
+    write_file("log", commits.map(((key, window)) => "{key} {window}\n").join(""))
+    write_file("out/part-1", texts[0])
+    write_file("out/part-2", texts[1])
+    actual = run_command("log out")
+    lines = actual.stdout.lines()
+    expect lines[..lines.size - 1].map(line => line.words().list()[..2].join(" ")) == findings
+    expect lines.last()
+      == "{verdict}: 3 committed ({counts.join(", ")}), {uncommitted.size} uncommitted, 2 files read"
+    expect actual.exit_code == exit_code
+  })
+}
