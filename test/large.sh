@@ -1,0 +1,36 @@
+#!/bin/sh
+# Audits 50,000 keys in some 60 MB of output, with one fault of each kind planted.
+set -eu
+
+awk 'function key(n) { return sprintf("%08x%08x%08x%08x", n * 40503 % 2147483647, n, n * 7, n * 13) }
+BEGIN {
+  system("mkdir outputs")
+  filler = sprintf("%500s", "")
+  gsub(/     /, "a deed 42, ", filler)
+  for (window = 0; window < 50; window++) {
+    file = "outputs/part-" window
+    if (window == 30) print "too soon " key(30000) > file
+    print "WATERMARK w" window > file
+    for (n = window * 1000; n < (window + 1) * 1000; n++) {
+      print key(n), "w" window > "log"
+      if (n != 20000 && n != 30000) print filler "id=" key(n) > file
+    }
+    close(file)
+  }
+
+  # The last file is one line of 5 MB, with no line break at its end.
+  for (n = 0; n < 5000; n++) printf "%s", filler > "outputs/part-50"
+  printf "%s %s", key(10000), key(60000) > "outputs/part-50"
+
+  print "duplicated", key(10000) > "expected"
+  print "missing", key(20000) > "expected"
+  print "early", key(30000) > "expected"
+  print "uncommitted", key(60000) > "expected"
+}'
+
+code=0
+"$PROGRAM" log outputs > report || code=$?
+test "$code" = 1
+sed '$d' report | cut -d ' ' -f 1,2 | diff expected -
+test "$(tail -n 1 report)" = \
+  'FAIL: 50000 committed (49997 clean, 1 duplicated, 1 missing, 1 early), 1 uncommitted, 51 files read'
