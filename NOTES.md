@@ -13,3 +13,13 @@
 4. Parsing a key's hex text and printing it back gives the same text, in lowercase.
 5. No key is counted both as committed and as uncommitted.
 6. The audit passes only if every output file was read and nothing was wrong.
+
+## Other rules that a user would notice
+- A committed key occurs wherever its 32 digits do, even inside a longer run of hex digits or overlapping another key. It can't span two lines.
+- An uncommitted key is a run of exactly 32 hex digits. So an MD5 digest is listed, while a SHA-256 digest, a key that touches another hex digit, and the window's name in a watermark record aren't.
+- A window closes at its first watermark record. Repeats, and watermarks of windows with no commits, are fine. Window names and the word `WATERMARK` are case-sensitive.
+- In the commit log, blank lines and repeats of a commit are ignored. A malformed line, or a key that's committed to two windows, stops the audit with exit code 2.
+- An empty commit log is valid, and passes if the output has no keys.
+- Hidden files are read too. If the commit log is inside the folder, it's skipped.
+- An entry that isn't a regular file or a folder, such as a link, stops the audit with exit code 2. So does a file that can't be read, or that changes while it's being read.
+- Findings are listed as duplicated, missing and early, each in the commit log's order, and then uncommitted, in the order found. Each gives the key's first two places and counts the others. Columns count bytes.
