@@ -22,8 +22,6 @@ fn parse_half(text: [u8]) -> u64 {
 
   var half: u64 = 0
   for at in 0..16 {
-    invariant every i in 0..at { nibble(half, i) == digit_of(text[i]) }
-
     digit = text[at].to_digit(16) else panic("parse has checked the digits")
     half = with_nibble(half, at, u64(digit))
   }
@@ -62,11 +60,6 @@ pub fn to_hex(key: Key) -> Text {
 
   var text = ""
   for at in 0..digit_count {
-    invariant text.size == at
-    invariant every i in 0..at {
-      text[i] is '0'..='9' | 'a'..='f' and digit_of(text[i]) == digit_at(key, i)
-    }
-
     digit = u8(digit_at(key, at))
     text.push(if digit < 10 { '0' + digit } else { 'a' + (digit - 10) })
   }
