@@ -17,7 +17,7 @@
 ## Other rules that a user would notice
 - A committed key occurs wherever its 32 digits do, even inside a longer run of hex digits or overlapping another key. It can't span two lines.
 - An uncommitted key is a run of exactly 32 hex digits. So an MD5 digest is listed, while a SHA-256 digest, a key that touches another hex digit, and the window's name in a watermark record aren't.
-- A window closes at its first watermark record. Repeats, and watermarks of windows with no commits, are fine. Window names and the word `WATERMARK` are case-sensitive.
+- A window closes at the end of its first watermark record, so a committed key that's in the window's own name is early. Repeats, and watermarks of windows with no commits, are fine. Window names and the word `WATERMARK` are case-sensitive.
 - In the commit log, blank lines and repeats of a commit are ignored. A malformed line, or a key that's committed to two windows, stops the audit with exit code 2.
 - An empty commit log is valid, and passes if the output has no keys.
 - Hidden files are read too. If the commit log is inside the folder, it's skipped.

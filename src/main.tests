@@ -1,6 +1,7 @@
 // These tests run the real main on a simulated machine.
 import system { FakeDisk }
 import server/scenarios { CommandResult, run_command, start_command, write_file }
+import ./model
 
 const a = "0123456789abcdef0123456789abcdef"
 const b = "fedcba9876543210fedcba9876543210"
@@ -91,88 +92,128 @@ test "a report that nobody receives isn't a pass" with scenarios {
   })
 }
 
-// The pieces that generated outputs are made of. They're joined with nothing between them, so keys
-// touch, overlap and form by accident.
-table Piece      | text: Str {
-  plain_key      | "0123456789abcdef0123456789abcde0"
-  upper_key      | "0123456789ABCDEF0123456789ABCDE0"
-  periodic_key   | "abababababababababababababababab"
-  period         | "ab"
-  half_of_zeros  | "0000000000000000"
-  stranger       | " 99999999999999999999999999999999 "
+// These keys overlap themselves and each other.
+table SampleKey | text: Str {
+  plain         | "0123456789abcdef0123456789abcde0"
+  zeros         | "00000000000000000000000000000000"
+  periodic      | "abababababababababababababababab"
+  shifted       | "babababababababababababababababa"
+  nines         | "99999999999999999999999999999999"
+}
+
+// One name begins another, and one looks like a key.
+table SampleWindow | text: Str {
+  first            | "w1"
+  second           | "w2"
+  tenth            | "w10"
+  like_a_key       | "99999999999999999999999999999999"
+}
+
+// These are in the order that they have to be read.
+table SampleName | text: Str {
+  hidden         | ".retry/part-3"
+  in_folder      | "part/z"
+  first          | "part-1"
+  second         | "part-2"
+  ninth          | "part-09.txt"
+  tenth          | "part-10"
+  accented       | "é"
+}
+
+table Filler     | text: Str {
   space          | " "
   line_break     | "\n"
-  watermark_1    | "\nWATERMARK w1\n"
-  watermark_2    | "\nWATERMARK w2\n"
+  windows_break  | "\r\n"
+  period         | "ab"
+  half_of_zeros  | "0000000000000000"
+  accent         | "é"
   open_watermark | "\nWATERMARK "
 }
 
-const commits: List<(Str, Str)> = [
-  (Piece.plain_key.text, "w1"),
-  (Piece.periodic_key.text, "w2"),
-  ("00000000000000000000000000000000", "w1"),
-]
+// Generated outputs join these with nothing between them, so keys touch, overlap and form by
+// accident.
+type Piece =
+  | key(SampleKey)
+  | upper_key(SampleKey)
+  | spaced_key(SampleKey)
+  | watermark(SampleWindow)
+  | filler(Filler)
 
-// The model follows the spec's words, tries every position, and calls none of the program's code.
-fn model_group(key: Str, window: Str, output: Str) -> Str {
-  var positions = List<Int>(), closed_at: Int? = none, offset = 0
-  for line in output.split('\n') {
-    for at in 0..line.size {
-      if line[at..].lower_ascii().starts_with(key) { positions.push(offset + at) }
-    }
-
-    if closed_at is none and line.words().list() == ["WATERMARK", window] { closed_at = offset }
-    offset += line.size + 1
+fn Piece.text(self) -> Text {
+  match self {
+    :key(key) => key.text
+    :upper_key(key) => key.text.upper_ascii()
+    :spaced_key(key) => " {key.text} "
+    :watermark(window) => "\nWATERMARK {window.text}\n"
+    :filler(filler) => filler.text
   }
-
-  if positions.is_empty() { return "missing" }
-  if positions.any(one => positions.any(other => other >= one + 32)) { return "duplicated" }
-  if closed_at is some(at) and positions.all(position => position > at) { "clean" } else { "early" }
 }
 
-fn model_uncommitted(output: Str) -> List<Text> {
-  var found = List<Text>()
-  for line in output.lines() {
-    if line.words().list() is ["WATERMARK", _] { continue }
-    var only_hex = ""
-    for c in line.lower_ascii().bytes {
-      only_hex.push(if c is '0'..='9' | 'a'..='f' { c } else { ' ' })
-    }
-
-    for word in only_hex.words() {
-      if word.size == 32 and not commits.any(((key, _)) => key == word) { found.push_unique(word) }
-    }
-  }
-
-  found
-}
-
-test "the findings, the counts and the exit code match a plain model" (
-  first: List<Piece>,
-  second: List<Piece>,
-) with scenarios {
-  texts = [first, second].map(pieces => pieces.map(piece => piece.text).join(""))
-  output = texts.join("\n")
-  var findings = List<Text>(), counts = List<Text>()
-  for group in ["clean", "duplicated", "missing", "early"] {
-    members = commits.filter(((key, window)) => model_group(key, window, output) == group)
-    counts.push("{members.size} {group}")
-    if group != "clean" { findings.append(members.map(((key, _)) => "{group} {key}")) }
-  }
-
-  uncommitted = model_uncommitted(output)
-  findings.append(uncommitted.map(key => "uncommitted {key}"))
-  (verdict, exit_code) = if findings.is_empty() { ("PASS", 0) } else { ("FAIL", 1) }
-
-  with_tool(() => {
-    write_file("log", commits.map(((key, window)) => "{key} {window}\n").join(""))
-    write_file("out/part-1", texts[0])
-    write_file("out/part-2", texts[1])
-    actual = run_command("log out")
-    lines = actual.stdout.lines()
-    expect lines[..lines.size - 1].map(line => line.words().list()[..2].join(" ")) == findings
-    expect lines.last()
-      == "{verdict}: 3 committed ({counts.join(", ")}), {uncommitted.size} uncommitted, 2 files read"
-    expect actual.exit_code == exit_code
+// Runs the command on a machine that has only these files.
+fn expect_audit(log: Str, files: [model.OutputFile], expected: CommandResult) {
+  scenarios.run(main, autostart: false, files: [("log", log.bytes)], () => {
+    scenarios.main_host().edit_disk((edit disk) => { disk.folders["out"] = true })
+    for file in files { write_file("out/{file.name}", file.text) }
+    expect run_command("log out") == expected
   })
+}
+
+test "the whole report and the exit code match a plain model" (
+  log_lines: List<(SampleKey, SampleWindow)>,
+  contents: List<(SampleName, List<Piece>)>,
+) with scenarios {
+  // A key that comes again repeats its first commit, in uppercase.
+  var log = "", commits = List<model.Commit>()
+  for (key, window) in log_lines {
+    if commits.first_where(commit => commit.key == key.text) is some(earlier) {
+      log.add("{earlier.key.upper_ascii()} {earlier.window}\n")
+    } else {
+      log.add("{key.text} {window.text}\n")
+      commits.push(model.Commit { key: key.text, window: window.text })
+    }
+  }
+
+  files = SampleName.all.filter_map(name => {
+    (_, pieces) = try contents.first_where(((other, _)) => other == name)
+    model.OutputFile { name: name.text, text: pieces.map(piece => piece.text()).join("") }
+  })
+
+  expect_audit(log, files, model.audit(commits, files))
+}
+
+type Fault = no_fault | lost | repeated | moved_up
+type Seeds = List<u64> where it.size <= 4
+type Windows = List<Seeds> where it.size <= 12
+
+// Random output seldom passes, so this starts from a pipeline that works.
+test "a correct pipeline passes, until one of its records is lost, repeated or moved up" (
+  windows: Windows,
+  planted: Fault,
+  choice: Size,
+) with scenarios {
+  var commits = List<model.Commit>(), files = List<model.OutputFile>()
+  for number, seeds in windows {
+    var text = "WATERMARK w{number}\n"
+    for seed in seeds {
+      key = "{seed.hex(16)}{commits.size.hex(16)}"
+      commits.push(model.Commit { key, window: "w{number}" })
+      text.add("id={key}\n")
+    }
+
+    files.push(model.OutputFile { name: "part-{number}", text })
+  }
+
+  fault = if commits.is_empty() { Fault.no_fault } else { planted }
+  if fault is not :no_fault {
+    record = "id={commits[choice % commits.size].key}\n"
+    if fault is not :repeated {
+      for edit file in files { file.text = file.text.replace(record, "") }
+    }
+
+    if fault is not :lost { files[0].text.insert(0, record) }
+  }
+
+  expected = model.audit(commits, files)
+  expect (expected.exit_code == 0) == (fault is :no_fault)
+  expect_audit(commits.map(commit => "{commit.key} {commit.window}\n").join(""), files, expected)
 }

@@ -47,6 +47,15 @@ test "a watermark record is a line of two words" {
   expect groups([a], each("WATERMARK w1", " WATERMARK\tw1 \r") + "\n{a}") == "clean"
 }
 
+test "a key in its own watermark record is early" {
+  var log = CommitLog.new()
+  log.add_line("{a} {a}")
+  var ledger = Ledger.new(log)
+  Scanner.new(log.window_of.keys())
+    .scan_line("WATERMARK {a}", Place { file: 0, line: 1, column: 1 }, edit ledger)
+  expect ledger.keys_in(:early).size == 1
+}
+
 test "other lines close no window" {
   line =
     each("WATERMARK w10", "WATERMARK w1 is overdue", "no WATERMARK w1", "watermark w1", "WATERMARK")

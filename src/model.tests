@@ -1,0 +1,124 @@
+// A slow, plain audit for the tests to compare the command with. It follows the words of SPEC.md
+// and NOTES.md, tries every position, and calls none of the program's code.
+import server/scenarios { CommandResult }
+
+pub data Commit { key: Text, window: Text }
+pub data OutputFile { name: Text, text: Text }
+
+// `offset` counts from the start of all the output, and `name` is `file:line`.
+data Line { offset: Int, name: Text, text: Text }
+
+// `name` is `file:line:column`.
+data Position { offset: Int, name: Text }
+
+// Each key is lowercase and is committed once. The files are in the order that they have to be
+// read.
+pub fn audit(commits: [Commit], files: [OutputFile]) -> CommandResult {
+  lines = lines_of(files)
+  var findings = "", counts = List<Text>()
+  for group in ["clean", "duplicated", "missing", "early"] {
+    members = commits.filter(commit => group_of(commit, lines) == group)
+    counts.push("{members.size} {group}")
+    if group == "clean" { continue }
+    for commit in members {
+      findings.add("{group} {commit.key} window {commit.window}{evidence(group, commit, lines)}\n")
+    }
+  }
+
+  uncommitted = uncommitted_in(lines, commits)
+  for key, positions in uncommitted { findings.add("uncommitted {key} {describe(positions)}\n") }
+
+  (verdict, exit_code) = if findings.is_empty() { ("PASS", 0) } else { ("FAIL", 1) }
+  noun = if files.size == 1 { "file" } else { "files" }
+  CommandResult {
+    exit_code,
+    stdout: "{findings}{verdict}: {commits.size} committed ({counts.join(", ")}), "
+      + "{uncommitted.size} uncommitted, {files.size} {noun} read\n",
+  }
+}
+
+fn lines_of(files: [OutputFile]) -> List<Line> {
+  var lines = List<Line>(), offset = 0
+  for file in files {
+    for index, text in file.text.split('\n').list() {
+      lines.push(Line { offset, name: "{file.name}:{index + 1}", text })
+      offset += text.size + 1
+    }
+  }
+
+  lines
+}
+
+fn Line.position(self, at: Int) -> Position {
+  Position { offset: @offset + at, name: "{@name}:{at + 1}" }
+}
+
+fn positions_of(key: Str, lines: [Line]) -> List<Position> {
+  var positions = List<Position>()
+  for line in lines {
+    lower = line.text.bytes.lower_ascii()
+    for at in 0..lower.size {
+      if lower[at..].starts_with(key) { positions.push(line.position(at)) }
+    }
+  }
+
+  positions
+}
+
+fn watermark_of(window: Str, lines: [Line]) -> Line? {
+  lines.first_where(line => line.text.words().list() == ["WATERMARK", window])
+}
+
+fn group_of(commit: Commit, lines: [Line]) -> Str {
+  offsets = positions_of(commit.key, lines).map(position => position.offset)
+  if offsets.is_empty() { return "missing" }
+  if offsets.any(one => offsets.any(other => other >= one + 32)) { return "duplicated" }
+  watermark = watermark_of(commit.window, lines) else return "early"
+  closed_at = watermark.offset + watermark.text.size
+  if offsets.all(offset => offset > closed_at) { "clean" } else { "early" }
+}
+
+fn evidence(group: Str, commit: Commit, lines: [Line]) -> Text {
+  if group == "missing" { return "" }
+  places = describe(positions_of(commit.key, lines))
+  if group == "duplicated" { return ", {places}" }
+  match watermark_of(commit.window, lines) {
+    some(watermark) => ", {places}, before the watermark at {watermark.name}"
+    none => ", {places}, and no watermark closes its window"
+  }
+}
+
+// A position that overlaps the copy before it isn't another copy.
+fn describe(positions: [Position]) -> Text {
+  var copies = List<Text>(), free_from = 0
+  for position in positions {
+    if position.offset < free_from { continue }
+    copies.push(position.name)
+    free_from = position.offset + 32
+  }
+
+  more = if copies.size > 2 { " and {copies.size - 2} more" } else { "" }
+  "at {copies.first_items(2).join(" and ")}{more}"
+}
+
+fn uncommitted_in(lines: [Line], commits: [Commit]) -> Map<Text, List<Position>> {
+  var found = Map<Text, List<Position>>()
+  for line in lines {
+    if line.text.words().list() is ["WATERMARK", _] { continue }
+    var only_hex = ""
+    for c in line.text.lower_ascii().bytes {
+      only_hex.push(if c is '0'..='9' | 'a'..='f' { c } else { ' ' })
+    }
+
+    var at = 0
+    for run in only_hex.split(' ') {
+      if run.size == 32 and not commits.any(commit => commit.key == run) {
+        found.get_or_insert(run, []).push(line.position(at))
+      }
+
+      at += run.size + 1
+    }
+  }
+
+  found
+}
