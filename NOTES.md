@@ -21,5 +21,6 @@
 - In the commit log, blank lines and repeats of a commit are ignored. A malformed line, or a key that's committed to two windows, stops the audit with exit code 2.
 - An empty commit log is valid, and passes if the output has no keys.
 - Hidden files are read too. If the commit log is inside the folder, it's skipped.
-- An entry that isn't a regular file or a folder, such as a link, stops the audit with exit code 2. So does a file that can't be read, or that changes while it's being read.
+- An entry that isn't a regular file or a folder, such as a link, stops the audit with exit code 2. So does a file that can't be read.
+- An output file that's changed, added, removed or renamed during the audit stops it with exit code 2. A change is seen by the file's size and modification time.
 - Findings are listed as duplicated, missing and early, each in the commit log's order, and then uncommitted, in the order found. Each gives the key's first two places and counts the others. Columns count bytes.

@@ -56,6 +56,7 @@ fn audit(log_path: Path, folder: Path) -> Bool {
   log = read_commit_log(log_path)
   files = outputs.list(folder, log_path)
   found = scan_files(log, files)
+  outputs.check_unchanged(folder, log_path, files)
   io.write_stdout(report.render(found, files.map(file => file.name)))
   found.passes()
 }
@@ -67,6 +68,7 @@ fn main() -> u8 {
       io.Error(error) => "{error}"
       BadCommit(bad) => "line {bad.line} of the commit log: {bad.problem.message}"
       outputs.NotRegularFile(entry) => "the output {entry.name} isn't a regular file"
+      outputs.FolderChanged(_) => "the output folder changed during the audit"
       scanner.TooManyKeys(_) => "the commit log has too many keys to search for at once"
     }
 

@@ -1,4 +1,5 @@
 // These tests run the real main on a simulated machine.
+import sim
 import system { FakeDisk }
 import server/scenarios { CommandResult, run_command, start_command, write_file }
 import ./model
@@ -82,6 +83,68 @@ test "a failed read isn't taken for the end of a file"
   files = outputs.list("out", "log")
   Disk.read_at_yielding.answer_next(:failed(:denied))
   expect scan_files(CommitLog.new(), files) fails io.Error { reason: :denied, .. }
+}
+
+// Audits once for each of the command's file operations, with `change` made just before that one.
+// Each audit starts with a replay of the key `a` in part-3. Returns the results in order, without
+// any that's the same as the one before it.
+fn results_when_interrupted(change: concurrent fn()) -> List<CommandResult> {
+  var results = List<CommandResult>()
+  with_tool(() => {
+    for operation in 1..100 {
+      write_file("out/part-3", a)
+      scenarios.remove_file("out/part-4")
+      (result, changed) =
+        sim.pause_at_file_operation(operation, 1m, () => run_command("log out"), _ => change())
+
+      if changed is none { return }
+      results.push(result)
+    }
+
+    panic("the command has more file operations than were tried")
+  })
+
+  results.dedup()
+  results
+}
+
+fn replayed_in(name: Str, files: Int) -> CommandResult {
+  CommandResult {
+    exit_code: 1,
+    stdout: "duplicated {a} window w1, at part-1:2:4 and {name}:1:1\n"
+      + "FAIL: 2 committed (1 clean, 1 duplicated, 0 missing, 0 early), 0 uncommitted, {files} files read\n",
+  }
+}
+
+fn folder_changed() -> CommandResult { refused("the output folder changed during the audit") }
+
+// What a change to part-3 gives, between the folder's first listing and its second. A read that
+// finds the file shorter is reported as busy.
+fn refusals(is_shorter: Bool) -> List<CommandResult> {
+  changed = refused("\"out/part-3\": it has changed since it was read")
+  if not is_shorter { return [folder_changed(), changed, folder_changed()] }
+  [folder_changed(), changed, refused("\"out/part-3\": it's busy"), changed, folder_changed()]
+}
+
+// In these tests, only a change before the first listing or after the second leaves a verdict.
+test "a file that changes while it's read gives no verdict" with scenarios {
+  size = each(1, 32, 100)  // It shrinks, keeps its size or grows.
+  expect results_when_interrupted(() => write_file("out/part-3", "-".repeat(size)))
+    == [passed(3)] + refusals(size < 32) + [replayed_in("part-3", 3)]
+}
+
+test "a file that's rotated during the audit can't hide a replay" with scenarios {
+  results = results_when_interrupted(() => {
+    write_file("out/part-4", a)
+    write_file("out/part-3", "")
+  })
+
+  expect results == [replayed_in("part-4", 4)] + refusals(true) + [replayed_in("part-3", 3)]
+}
+
+test "a file that appears during the audit gives no verdict" with scenarios {
+  expect results_when_interrupted(() => write_file("out/part-4", ""))
+    == [replayed_in("part-3", 4), folder_changed(), replayed_in("part-3", 3)]
 }
 
 test "a report that nobody receives isn't a pass" with scenarios {

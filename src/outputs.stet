@@ -1,9 +1,11 @@
 // Decides which files in the output folder are read, and in what order.
 import io
+import system
 
 const digits = ascii_set("0123456789")
 
 pub data NotRegularFile { name: Text }
+pub data FolderChanged {}
 
 // Reading a link could count a file twice, and skipping it could hide a duplicate, so it's refused.
 pub fn list(folder: Path, commit_log: Path) -> List<io.WalkEntry> {
@@ -18,6 +20,17 @@ pub fn list(folder: Path, commit_log: Path) -> List<io.WalkEntry> {
 
   files.sort_by(file => order_of(file.name))
   files
+}
+
+// Call this after reading the `listed` files. One that was added or rotated meanwhile hasn't been
+// read, and could hide a duplicate.
+pub fn check_unchanged(folder: Path, commit_log: Path, listed: [io.WalkEntry]) {
+  if versions_of(list(folder, commit_log)) != versions_of(listed) { fail FolderChanged {} }
+}
+
+// This leaves out the inode, which some file systems change for a file that nobody has touched.
+fn versions_of(files: [io.WalkEntry]) -> List<(Text, Int, system.FileTime)> {
+  files.map(file => (file.name, file.stat.size, file.stat.modified))
 }
 
 // Sorts paths folder by folder, with numbers by their value, so that part-9 comes before part-10.
