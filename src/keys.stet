@@ -5,6 +5,11 @@ pub type Key = U128
 
 pub const digit_count = 32
 
+// The 32 bytes from `at` are the key's digits, in either case.
+pub spec fn is_written_at(key: Key, text: [u8], at: Int) -> Bool {
+  0 <= at <= text.size - 32 and every i in 0..32 { digit_of(text[at + i]) == digit_at(key, i) }
+}
+
 // Accepts exactly 32 hex digits, in either case.
 pub fn parse(text: [u8]) -> Key? {
   claim (result is not none) == (text.size == 32 and text.all(byte => digit_of(byte) < 16))
@@ -65,6 +70,22 @@ pub fn to_hex(key: Key) -> Text {
   }
 
   text
+}
+
+// Two keys can't be read from the same bytes.
+pub proof fn text_has_one_key(one: Key, other: Key, text: [u8], at: Int) {
+  require is_written_at(one, text, at), is_written_at(other, text, at)
+  claim one == other
+}
+
+pub proof fn parsing_is_exact(text: [u8], key: Key) {
+  claim (parse(text) == key) == (text.size == 32 and is_written_at(key, text, 0))
+
+  if text.size == 32 and is_written_at(key, text, 0) {
+    prove every i in 0..32 { digit_of(text[i]) == digit_at(key, i) }
+    prove every i in 0..32 { digit_of(text[i]) < 16 }
+    if parse(text) is some(parsed) { text_has_one_key(parsed, key, text, 0) }
+  }
 }
 
 pub proof fn printing_undoes_parsing(text: [u8]) {
