@@ -2,6 +2,7 @@
 import cli
 import io
 import ./commit_log { CommitLog }
+import ./key_search
 import ./ledger { Ledger }
 import ./outputs
 import ./report
@@ -69,7 +70,7 @@ fn main() -> u8 {
       BadCommit(bad) => "line {bad.line} of the commit log: {bad.problem.message}"
       outputs.NotRegularFile(entry) => "the output {entry.name} isn't a regular file"
       outputs.FolderChanged(_) => "the output folder changed during the audit"
-      scanner.TooManyKeys(_) => "the commit log has too many keys to search for at once"
+      key_search.TooManyKeys(_) => "the commit log has too many keys to search for at once"
     }
 
     return io.report(exit_no_verdict, "audit-once: {message}")

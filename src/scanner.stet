@@ -1,5 +1,5 @@
 // Finds the keys and watermark records in the output's lines, and enters them in a ledger.
-import extra/multi_search { Searcher }
+import ./key_search { KeySearch }
 import ./keys { Key }
 import ./ledger { Ledger }
 import ./tally { Place }
@@ -7,34 +7,30 @@ import ./tally { Place }
 const hex_digits = ascii_set("0123456789abcdefABCDEF")
 const watermark_word = "WATERMARK"
 
-// The searcher's needle at each index is the text of the key at that index.
-pub type Scanner { searcher: Searcher, committed_keys: List<Key> }
-
-pub data TooManyKeys {}
+pub type Scanner { search: KeySearch }
 
 pub fn Scanner.new(take committed_keys: List<Key>) -> Scanner {
-  texts = committed_keys.map(key => keys.to_hex(key))
-
-  // One key mustn't hide another that overlaps it. The tally drops a key's overlaps with itself.
-  searcher = multi_search.compile(texts.map(text => text.bytes), :overlapping, ignore_case: true)
-    else fail TooManyKeys {}
-
-  Scanner { searcher, committed_keys }
+  Scanner { search: KeySearch.new(committed_keys) }
 }
 
 // `start` is the place of the line's first byte. Lines have to be scanned in order.
 pub fn Scanner.scan_line(self, line: [u8], start: Place, edit ledger: Ledger) {
   closed_window = watermark_in(line)
   each_long_hex_run(line, (offset, run) => {
-    var has_committed_key = false
-    @searcher.each_end(run, (end, index) => {
-      has_committed_key = true
-      ledger.record(@committed_keys[index], shifted(start, offset + end - keys.digit_count))
-    })
-
     // Neither a longer run, such as a SHA-256 digest, nor a window's name is an uncommitted key.
-    if not has_committed_key and closed_window is none and keys.parse(run) is some(key) {
-      ledger.record(key, shifted(start, offset))
+    if keys.parse(run) is some(key) {
+      if closed_window is none or ledger.committed.has(key) {
+        ledger.record(key, shifted(start, offset))
+      }
+
+      return
+    }
+
+    // One key mustn't hide another that overlaps it. The tally drops a key's overlaps with itself.
+    var from = 0
+    while @search.find(run, from) is some(found) {
+      ledger.record(found.key, shifted(start, offset + found.at))
+      from = found.at + 1
     }
   })
 
