@@ -12,6 +12,18 @@ pub type Ledger {
 }
   // No key is counted both as committed and as uncommitted.
   claim every key, _ in @uncommitted { not @committed.has(key) }
+  claim every _, seen in @uncommitted { not seen.history.is_empty() }
+
+pub spec fn Ledger.window_of(self, key: Key) -> Text? { @committed.get(key)?.window }
+
+pub spec fn Ledger.awaits_watermark(self, key: Key) -> Bool {
+  @window_of(key) is some(window) and not @watermarks.has(window)
+}
+
+pub spec fn Ledger.has_seen(self, key: Key, sighting: Sighting) -> Bool {
+  (@committed.get(key) is some(commit) and commit.tally.history.has(sighting))
+    or (@uncommitted.get(key) is some(seen) and seen.history.has(sighting))
+}
 
 pub fn Ledger.new(log: CommitLog) -> Ledger {
   claim every key: Key { result.committed.has(key) == log.window_of.has(key) }
@@ -27,7 +39,7 @@ pub fn Ledger.new(log: CommitLog) -> Ledger {
 }
 
 pub fn Ledger.close_window(edit self, window: Str, place: Place) {
-  claim @watermarks.has(window)
+  claim @watermarks.get(window) == ((old @watermarks).get(window) else place)
   claim every other: Text {
     other == window or @watermarks.get(other) == (old @watermarks).get(other)
   }
@@ -55,6 +67,16 @@ pub fn Ledger.record(edit self, key: Key, place: Place) {
   }
 
   claim identical(@watermarks, old @watermarks)
+  claim every other: Key { @window_of(other) == (old self).window_of(other) }
+  claim every other: Key {
+    every sighting: Sighting {
+      @has_seen(other, sighting)
+        == ((old self).has_seen(other, sighting)
+          or (other == key
+            and sighting.place == place
+            and sighting.is_before_watermark == (old self).awaits_watermark(key)))
+    }
+  }
 
   if edit @committed.get(key) is some(commit) {
     commit.tally.record(Sighting { place, is_before_watermark: not @watermarks.has(commit.window) })

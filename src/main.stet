@@ -38,7 +38,7 @@ fn read_commit_log(path: Path) -> CommitLog {
 }
 
 fn scan_files(log: CommitLog, files: [io.WalkEntry]) -> Ledger {
-  search = Scanner.new(log.window_of.keys())
+  search = Scanner.new(log)
   var found = Ledger.new(log)
   for index, entry in files {
     file = io.open(entry.path)

@@ -1,40 +1,133 @@
 // Finds the keys and watermark records in the output's lines, and enters them in a ledger.
+part proofs/scanner
+
+import ./commit_log { CommitLog }
 import ./key_search { KeySearch }
 import ./keys { Key }
 import ./ledger { Ledger }
-import ./tally { Place }
+import ./tally { Place, Sighting }
+import ./text_rules { is_hex_at, occurs_at, watermark_of }
 
 const hex_digits = ascii_set("0123456789abcdefABCDEF")
 const watermark_word = "WATERMARK"
 
 pub type Scanner { search: KeySearch }
 
-pub fn Scanner.new(take committed_keys: List<Key>) -> Scanner {
-  Scanner { search: KeySearch.new(committed_keys) }
+pub spec fn Scanner.serves(self, ledger: Ledger) -> Bool {
+  every key: Key {
+    @search.wanted.has(key) == (ledger.window_of(key) is not none)
+  }
+}
+
+// The line has this sighting of the key, given the commits and the watermarks in the ledger.
+pub spec fn shows(line: [u8], start: Place, ledger: Ledger, key: Key, sighting: Sighting) -> Bool {
+  sighting.place.file == start.file
+    and sighting.place.line == start.line
+    and occurs_at(
+      key,
+      ledger.window_of(key) is not none,
+      line,
+      sighting.place.column - start.column,
+    )
+    and sighting.is_before_watermark == ledger.awaits_watermark(key)
+}
+
+pub fn Scanner.new(log: CommitLog) -> Scanner {
+  claim if succeeds {
+    every key: Key { result.search.wanted.has(key) == log.window_of.has(key) }
+  }
+
+  Scanner { search: KeySearch.new(log.window_of.keys()) }
 }
 
 // `start` is the place of the line's first byte. Lines have to be scanned in order.
 pub fn Scanner.scan_line(self, line: [u8], start: Place, edit ledger: Ledger) {
-  closed_window = watermark_in(line)
-  each_long_hex_run(line, (offset, run) => {
-    // Neither a longer run, such as a SHA-256 digest, nor a window's name is an uncommitted key.
-    if keys.parse(run) is some(key) {
-      if closed_window is none or ledger.committed.has(key) {
-        ledger.record(key, shifted(start, offset))
+  proved require @serves(ledger)
+  claim every key: Key { ledger.window_of(key) == (old ledger).window_of(key) }
+
+  // Every key in the line is recorded at its place, and nothing else is.
+  claim every key: Key {
+    every sighting: Sighting {
+      ledger.has_seen(key, sighting)
+        == ((old ledger).has_seen(key, sighting) or shows(line, start, old ledger, key, sighting))
+    }
+  }
+
+  // Only a window's first watermark record closes it.
+  claim every window: Text {
+    ledger.watermarks.get(window)
+      == if (old ledger).watermarks.has(window) or watermark_of(line) != window {
+        (old ledger).watermarks.get(window)
+      } else {
+        start
       }
+  }
 
-      return
-    }
+  closed_window = watermark_in(line)
+  var from: Size = 0
+  while next_long_run(line, from) is some(run) {
+    invariant from <= line.size and not is_hex_at(line, from) or from == 0
+    invariant has_recorded(old ledger, ledger, line, start, 0, from)
 
-    // One key mustn't hide another that overlaps it. The tally drops a key's overlaps with itself.
-    var from = 0
-    while @search.find(run, from) is some(found) {
-      ledger.record(found.key, shifted(start, offset + found.at))
-      from = found.at + 1
-    }
-  })
+    spec before = ledger
+    @scan_run(line, start, run, closed_window is not none, edit ledger)
+    proof recorded_more(old ledger, before, ledger, line, start, from, run.start, run.end)
+    from = run.end
+  }
 
+  proof recorded_all(old ledger, ledger, line, start, from)
   if closed_window is some(window) { ledger.close_window(window, start) }
+}
+
+fn Scanner.scan_run(
+  self,
+  line: [u8],
+  start: Place,
+  run: Run,
+  is_watermark: Bool,
+  edit ledger: Ledger,
+) {
+  proved require @serves(ledger),
+    is_long_run(line, run),
+    is_watermark == (watermark_of(line) is not none)
+  claim has_recorded(old ledger, ledger, line, start, run.start, run.end)
+
+  // Neither a longer run, such as a SHA-256 digest, nor a window's name is an uncommitted key.
+  digits = line[run.start..run.end]
+  if keys.parse(digits) is some(key) {
+    proof short_run_has_one_key(line, run, key)
+    if not is_watermark or ledger.committed.has(key) {
+      ledger.record(key, shifted(start, run.start))
+    }
+
+    return
+  }
+
+  // One key mustn't hide another that overlaps it. The tally drops a key's overlaps with itself.
+  proof longer_run_has_committed_keys(line, run)
+  var from: Size = 0
+  while @search.find(digits, from) is some(found) {
+    invariant from <= digits.size
+    invariant has_recorded(old ledger, ledger, line, start, run.start, run.start + from)
+
+    spec at = run.start + found.at
+    prove keys.is_written_at(found.key, line, at)
+    prove every key: Key {
+      if keys.is_written_at(key, line, at) { key == found.key }
+    } by {
+      keys.text_has_one_key(key, found.key, line, at)
+    }
+
+    prove every other in run.start + from..=at {
+      every key: Key {
+        occurs_at(key, (old ledger).window_of(key) is not none, line, other)
+          == (other == at and key == found.key)
+      }
+    }
+
+    ledger.record(found.key, shifted(start, run.start + found.at))
+    from = found.at + 1
+  }
 }
 
 fn shifted(place: Place, bytes: Int) -> Place { Place { ..place, column: place.column + bytes } }
@@ -42,6 +135,8 @@ fn shifted(place: Place, bytes: Int) -> Place { Place { ..place, column: place.c
 // Returns the window that the line closes. The line can't hold anything else, or free text such as
 // "WATERMARK w1 is overdue" would let early keys pass.
 fn watermark_in(line: [u8]) -> Str? {
+  claim result == watermark_of(line)
+
   var words = line.words()
   if try words.next() != watermark_word.bytes { return none }
   window = try words.next()
@@ -49,12 +144,24 @@ fn watermark_in(line: [u8]) -> Str? {
   window.utf8()
 }
 
-// Passes on each whole run of hex digits that's long enough to hold a key, with its offset.
-fn each_long_hex_run(line: [u8], handle: fn(Int, [u8])) {
-  var from = 0
-  while line[from..].find_in(hex_digits) is some(gap) {
-    start = from + gap
-    from = line.skip(start, hex_digits)
-    if from - start >= keys.digit_count { handle(start, line[start..from]) }
+data Run { start: Size, end: Size }
+
+// Returns the next whole run of hex digits that's long enough to hold a key.
+fn next_long_run(line: [u8], from: Size) -> Run? {
+  require from <= line.size
+  proved require from == 0 or not is_hex_at(line, from)
+  claim if result is some(run) { from <= run.start and is_long_run(line, run) }
+  claim has_no_key(line, from, result?.start else line.size)
+
+  var end = from
+  while line[end..].find_in(hex_digits) is some(gap) {
+    invariant from <= end <= line.size and (end == 0 or not is_hex_at(line, end))
+    invariant has_no_key(line, from, end)
+
+    start = end + gap
+    end = line.skip(start, hex_digits)
+    if end - start >= keys.digit_count { return Run { start, end } }
   }
+
+  none
 }

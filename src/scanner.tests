@@ -1,5 +1,3 @@
-import ./commit_log { CommitLog }
-
 const a = "0123456789abcdef0123456789abcde0"
 const zeros = "00000000000000000000000000000000"
 const stranger = "99999999999999999999999999999999"
@@ -8,7 +6,7 @@ const stranger = "99999999999999999999999999999999"
 fn scanned(committed: [Str], output: [u8]) -> Ledger {
   var log = CommitLog.new()
   for key in committed { log.add_line("{key} w1") }
-  scanner = Scanner.new(log.window_of.keys())
+  scanner = Scanner.new(log)
   var ledger = Ledger.new(log)
   for index, line in output.split('\n').list() {
     scanner.scan_line(line, Place { file: 0, line: index + 1, column: 1 }, edit ledger)
@@ -51,8 +49,7 @@ test "a key in its own watermark record is early" {
   var log = CommitLog.new()
   log.add_line("{a} {a}")
   var ledger = Ledger.new(log)
-  Scanner.new(log.window_of.keys())
-    .scan_line("WATERMARK {a}", Place { file: 0, line: 1, column: 1 }, edit ledger)
+  Scanner.new(log).scan_line("WATERMARK {a}", Place { file: 0, line: 1, column: 1 }, edit ledger)
   expect ledger.keys_in(:early).size == 1
 }
 

@@ -1,0 +1,101 @@
+// Why scanning a line's long runs of hex digits finds all of its keys.
+part of scanner
+
+spec fn is_long_run(line: [u8], run: Run) -> Bool {
+  run.start + 32 <= run.end <= line.size
+    and not is_hex_at(line, run.start - 1)
+    and not is_hex_at(line, run.end)
+    and every at in run.start..run.end { is_hex_at(line, at) }
+}
+
+// No key starts in `from..to`.
+spec fn has_no_key(line: [u8], from: Int, to: Int) -> Bool {
+  every at in from..to {
+    every key: Key { not keys.is_written_at(key, line, at) }
+  }
+}
+
+// `after` is `before` with the keys that start in `from..to`.
+spec fn has_recorded(
+  before: Ledger,
+  after: Ledger,
+  line: [u8],
+  start: Place,
+  from: Int,
+  to: Int,
+) -> Bool {
+  identical(after.watermarks, before.watermarks)
+    and (every key: Key { after.window_of(key) == before.window_of(key) })
+    and every key: Key {
+      every sighting: Sighting {
+        after.has_seen(key, sighting)
+          == (before.has_seen(key, sighting)
+            or (from <= sighting.place.column - start.column < to
+              and shows(line, start, before, key, sighting)))
+      }
+    }
+}
+
+proof fn recorded_more(
+  first: Ledger,
+  second: Ledger,
+  third: Ledger,
+  line: [u8],
+  start: Place,
+  done: Int,
+  from: Int,
+  to: Int,
+) {
+  require 0 <= done <= from <= to, has_no_key(line, done, from)
+  require has_recorded(first, second, line, start, 0, done),
+    has_recorded(second, third, line, start, from, to)
+  claim has_recorded(first, third, line, start, 0, to)
+}
+
+proof fn recorded_all(before: Ledger, after: Ledger, line: [u8], start: Place, done: Int) {
+  require has_no_key(line, done, line.size), has_recorded(before, after, line, start, 0, done)
+  claim every key: Key {
+    every sighting: Sighting {
+      after.has_seen(key, sighting)
+        == (before.has_seen(key, sighting) or shows(line, start, before, key, sighting))
+    }
+  }
+}
+
+// A key can't include a byte that isn't a hex digit.
+proof fn no_key_across(line: [u8], gap: Int) {
+  require not is_hex_at(line, gap)
+  claim has_no_key(line, gap - 31, gap + 1)
+}
+
+proof fn short_run_has_one_key(line: [u8], run: Run, key: Key) {
+  require is_long_run(line, run), keys.parse(line[run.start..run.end]) == key
+  claim run.end == run.start + 32
+  claim every at in run.start..run.end {
+    every other: Key {
+      keys.is_written_at(other, line, at) == (at == run.start and other == key)
+    }
+  }
+
+  no_key_across(line, run.end)
+  keys.parsing_is_exact(line[run.start..run.end], key)
+  prove keys.is_written_at(key, line, run.start)
+  prove every other: Key {
+    if keys.is_written_at(other, line, run.start) { other == key }
+  } by {
+    keys.text_has_one_key(other, key, line, run.start)
+  }
+}
+
+proof fn longer_run_has_committed_keys(line: [u8], run: Run) {
+  require is_long_run(line, run), keys.parse(line[run.start..run.end]) is none
+  claim every at in run.start..run.end {
+    every key: Key {
+      not occurs_at(key, false, line, at)
+        and keys.is_written_at(key, line, at)
+          == keys.is_written_at(key, line[run.start..run.end], at - run.start)
+    }
+  }
+
+  no_key_across(line, run.end)
+}
