@@ -1,13 +1,11 @@
 // audit-once COMMIT_LOG OUTPUT_FOLDER
 import cli
 import io
+import ./audit { Audit }
 import ./commit_log { CommitLog }
 import ./key_search
-import ./ledger { Ledger }
 import ./outputs
 import ./report
-import ./scanner { Scanner }
-import ./tally { Place }
 
 const exit_passed: u8 = 0
 const exit_failed: u8 = 1
@@ -37,26 +35,22 @@ fn read_commit_log(path: Path) -> CommitLog {
   log
 }
 
-fn scan_files(log: CommitLog, files: [io.WalkEntry]) -> Ledger {
-  search = Scanner.new(log)
-  var found = Ledger.new(log)
-  for index, entry in files {
+fn scan_files(log: CommitLog, files: [io.WalkEntry]) -> Audit {
+  var progress = Audit.new(log)
+  for entry in files {
     file = io.open(entry.path)
-    var number = 0
-    file.fail_if_changed(() => file.each_line(line => {
-      number += 1
-      search.scan_line(line, Place { file: index, line: number, column: 1 }, edit found)
-    }))
+    file.fail_if_changed(() => file.each_line(line => progress.add_line(line)))
+    progress.end_file()
   }
 
-  found
+  progress
 }
 
 // Prints the report, and returns whether the audit passed.
-fn audit(log_path: Path, folder: Path) -> Bool {
+fn run_audit(log_path: Path, folder: Path) -> Bool {
   log = read_commit_log(log_path)
   files = outputs.list(folder, log_path)
-  found = scan_files(log, files)
+  found = scan_files(log, files).ledger
   outputs.check_unchanged(folder, log_path, files)
   io.write_stdout(report.render(found, files.map(file => file.name)))
   found.passes()
@@ -64,7 +58,7 @@ fn audit(log_path: Path, folder: Path) -> Bool {
 
 fn main() -> u8 {
   options = cli.read<Options>("audit-once") catch e { return cli.report(e) }
-  passed = audit(options.commit_log.path(), options.output_folder.path()) catch e {
+  passed = run_audit(options.commit_log.path(), options.output_folder.path()) catch e {
     message: LogLine = match e {
       io.Error(error) => "{error}"
       BadCommit(bad) => "line {bad.line} of the commit log: {bad.problem.message}"

@@ -33,11 +33,11 @@ pub type Tally {
       }
   }
 
-spec fn share_a_byte(a: Place, b: Place) -> Bool {
+pub spec fn share_a_byte(a: Place, b: Place) -> Bool {
   a.file == b.file and a.line == b.line and a.column < b.column + 32 and b.column < a.column + 32
 }
 
-spec fn has_two_apart(history: [Sighting]) -> Bool {
+pub spec fn has_two_apart(history: [Sighting]) -> Bool {
   any a in history {
     any b in history { not share_a_byte(a.place, b.place) }
   }

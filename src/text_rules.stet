@@ -23,3 +23,56 @@ pub spec fn occurs_at(key: Key, is_committed: Bool, line: [u8], at: Int) -> Bool
         and not is_hex_at(line, at + 32)
         and watermark_of(line) is none))
 }
+
+// One line of the output, without its line ending. Its file and number are as in a Place.
+pub spec data Line { file: Size, number: Size, text: List<u8> }
+
+// A watermark record for the window is among the first `count` lines.
+pub spec fn is_closed(window: Str, lines: [Line], count: Int) -> Bool {
+  any i, line in lines { i < count and watermark_of(line.text) == window }
+}
+
+pub spec fn is_printed(key: Key, lines: [Line]) -> Bool {
+  any line in lines {
+    any at in 0..line.text.size { keys.is_written_at(key, line.text, at) }
+  }
+}
+
+// The key is at two positions that don't overlap.
+pub spec fn is_printed_twice(key: Key, lines: [Line]) -> Bool {
+  any i, one in lines {
+    any j, other in lines {
+      any a in 0..one.text.size {
+        any b in 0..other.text.size {
+          keys.is_written_at(key, one.text, a)
+            and keys.is_written_at(key, other.text, b)
+            and (i != j or a + 32 <= b)
+        }
+      }
+    }
+  }
+}
+
+pub spec fn is_printed_early(key: Key, window: Str, lines: [Line]) -> Bool {
+  any i, line in lines {
+    not is_closed(window, lines, i)
+      and any at in 0..line.text.size { keys.is_written_at(key, line.text, at) }
+  }
+}
+
+// The key is printed in a way that would be reported if it weren't committed.
+pub spec fn is_printed_alone(key: Key, lines: [Line]) -> Bool {
+  any line in lines {
+    any at in 0..line.text.size { occurs_at(key, false, line.text, at) }
+  }
+}
+
+// `window` is the one that the key is committed to, if any.
+pub spec fn is_as_promised(key: Key, window: Text?, lines: [Line]) -> Bool {
+  match window {
+    some(name) => is_printed(key, lines)
+      and not is_printed_twice(key, lines)
+      and not is_printed_early(key, name, lines)
+    none => not is_printed_alone(key, lines)
+  }
+}

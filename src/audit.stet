@@ -1,0 +1,116 @@
+// Takes the output a line at a time, and ties the ledger to the text of all the lines so far.
+part proofs/audit
+
+import ./commit_log { CommitLog }
+import ./keys { Key }
+import ./ledger { Ledger }
+import ./scanner { Scanner }
+import ./tally { Place, Sighting }
+import ./text_rules {
+  Line, is_as_promised, is_closed, is_printed, is_printed_alone, is_printed_early, is_printed_twice,
+  occurs_at, watermark_of,
+}
+
+pub type Audit {
+  scanner: Scanner,
+  pub readonly ledger: Ledger,
+  pub readonly files_read: Size = 0,
+  pub readonly line_number: Size = 0,  // How many lines of the current file have been added.
+  pub readonly lines: ProofOnly<List<Line>> = proof_only([]),
+}
+  claim @scanner.serves(@ledger)
+  claim are_in_order(@lines, @files_read, @line_number)
+  claim every window: Text {
+    @ledger.watermarks.has(window) == is_closed(window, @lines, @lines.size)
+  }
+  claim has_every_sighting(@ledger, @lines)
+
+pub fn Audit.new(log: CommitLog) -> Audit {
+  claim if succeeds {
+    result.lines.is_empty() and result.files_read == 0 and result.line_number == 0
+  }
+
+  claim if succeeds {
+    every key: Key { result.ledger.window_of(key) == log.window_of.get(key) }
+  }
+
+  Audit { scanner: Scanner.new(log), ledger: Ledger.new(log) }
+}
+
+pub fn Audit.add_line(edit self, text: [u8]) {
+  claim @files_read == old @files_read and @line_number == old @line_number + 1
+  claim @lines == old @lines + [Line { file: @files_read, number: @line_number, text }]
+  claim every key: Key { @ledger.window_of(key) == (old @ledger).window_of(key) }
+
+  @line_number += 1
+  @scanner.scan_line(text, Place { file: @files_read, line: @line_number, column: 1 }, edit @ledger)
+  @lines = proof_only(@lines + [Line { file: @files_read, number: @line_number, text }])
+  proof one_more_line(old @ledger, @ledger, old @lines, Line {
+    file: @files_read,
+    number: @line_number,
+    text,
+  })
+}
+
+pub fn Audit.end_file(edit self) {
+  claim @files_read == old @files_read + 1 and @line_number == 0
+  claim @lines == old @lines and identical(@ledger, old @ledger)
+
+  @files_read += 1
+  @line_number = 0
+}
+
+// The spec's four groups, in terms of the output's bytes.
+pub proof fn group_follows_the_text(audit: Audit, key: Key) {
+  claim if audit.ledger.committed.get(key) is some(commit) {
+    commit.tally.group()
+      == if is_printed_twice(key, audit.lines) {
+        :duplicated
+      } else if is_printed_early(key, commit.window, audit.lines) {
+        :early
+      } else if is_printed(key, audit.lines) {
+        :clean
+      } else {
+        :missing
+      }
+  }
+
+  if audit.ledger.committed.get(key) is some(commit) {
+    history_follows_the_text(audit, key, commit.window, commit.tally.history)
+  }
+}
+
+pub proof fn uncommitted_follows_the_text(audit: Audit, key: Key) {
+  claim audit.ledger.uncommitted.has(key)
+    == (not audit.ledger.committed.has(key) and is_printed_alone(key, audit.lines))
+
+  prove every i, line in audit.lines {
+    every at in 0..line.text.size {
+      if not audit.ledger.committed.has(key) and occurs_at(key, false, line.text, at) {
+        audit.ledger.uncommitted.has(key)
+      }
+    }
+  } by {
+    is_seen(audit, key, i, at)
+  }
+
+  if audit.ledger.uncommitted.get(key) is some(seen) {
+    prove audit.ledger.has_seen(key, seen.history[0])
+  }
+}
+
+// The audit passes exactly when the pipeline kept its promise.
+pub proof fn verdict_follows_the_text(audit: Audit) {
+  claim audit.ledger.passes() == every key: Key {
+    is_as_promised(key, audit.ledger.window_of(key), audit.lines)
+  }
+
+  prove every key: Key {
+    is_as_promised(key, audit.ledger.window_of(key), audit.lines)
+      == (not audit.ledger.uncommitted.has(key)
+        and if audit.ledger.committed.get(key) is some(commit) { commit.tally.group() is :clean })
+  } by {
+    group_follows_the_text(audit, key)
+    uncommitted_follows_the_text(audit, key)
+  }
+}
