@@ -4,25 +4,71 @@ import ./keys { Key }
 import ./ledger { Ledger }
 import ./tally { Copies, Group, Place }
 
+// The line begins with the label and the key.
+spec fn lists(line: [u8], label: [u8], key: Key) -> Bool {
+  line.starts_with(label + [' ']) and keys.is_written_at(key, line, label.size + 1)
+}
+
+// The labels and keys that have to be listed, in order.
+spec fn findings(ledger: Ledger) -> [(Str, Key)] {
+  ledger.keys_in(:duplicated).map(key => ("duplicated", key))
+    + ledger.keys_in(:missing).map(key => ("missing", key))
+    + ledger.keys_in(:early).map(key => ("early", key))
+    + ledger.uncommitted.keys().map(key => ("uncommitted", key))
+}
+
 // `files` has the names of the output files, in the order that they were read.
 pub fn render(ledger: Ledger, files: [Text]) -> Text {
+  claim result.bytes == lines(ledger, files).flat_map(line => line.bytes + ['\n'])
+
   var text = ""
-  for group in [Group.duplicated, Group.missing, Group.early] {
-    for key in ledger.keys_in(group) {
-      window = printf.replace_control_chars(ledger.committed[key].window)
-      text.add("{group.name} {keys.to_hex(key)} window {window}{evidence(ledger, key, files)}\n")
-    }
-  }
+  for line in lines(ledger, files) { text.add("{line}\n") }
+  text
+}
 
-  for key, seen in ledger.uncommitted {
-    copies = seen.copies else panic("an uncommitted key has been seen")
-    text.add("uncommitted {keys.to_hex(key)} {describe_copies(copies, files)}\n")
-  }
+fn lines(ledger: Ledger, files: [Text]) -> List<Text> {
+  // There's a line for each finding, then the summary, and nothing else.
+  claim result.size == findings(ledger).size + 1
+  claim every i, (label, key) in findings(ledger) { lists(result[i], label, key) }
+  claim result.last() == summary(ledger, files.size)
 
-  text + summary(ledger, files.size)
+  // The harms: a pass with a finding, a failure without one, or a name that forges a line.
+  claim (result.size == 1) == ledger.passes()
+  claim every line in result { not line.has('\n') }
+
+  ledger.keys_in(:duplicated).map(key => committed_line(ledger, key, files))
+    + ledger.keys_in(:missing).map(key => committed_line(ledger, key, files))
+    + ledger.keys_in(:early).map(key => committed_line(ledger, key, files))
+    + ledger.uncommitted.keys().map(key => uncommitted_line(ledger, key, files))
+    + [summary(ledger, files.size)]
+}
+
+fn committed_line(ledger: Ledger, key: Key, files: [Text]) -> Text {
+  require ledger.committed.has(key)
+  claim lists(result, ledger.committed[key].tally.group().name, key) and not result.has('\n')
+
+  commit = ledger.committed[key]
+  window = printf.replace_control_chars(commit.window)
+  finding(commit.tally.group().name, key, "window {window}{evidence(ledger, key, files)}")
+}
+
+fn uncommitted_line(ledger: Ledger, key: Key, files: [Text]) -> Text {
+  claim lists(result, "uncommitted", key) and not result.has('\n')
+
+  copies = ledger.uncommitted[key].copies else panic("an uncommitted key has been seen")
+  finding("uncommitted", key, describe_copies(copies, files))
+}
+
+fn finding(label: Str, key: Key, details: Str) -> Text {
+  claim lists(result, label, key)
+  claim result.has('\n') == (label.has('\n') or details.has('\n'))
+
+  "{label} {keys.to_hex(key)} {details}"
 }
 
 fn evidence(ledger: Ledger, key: Key, files: [Text]) -> Text {
+  claim not result.has('\n')
+
   commit = ledger.committed[key]
   copies = commit.tally.copies else return ""
   seen = describe_copies(copies, files)
@@ -33,6 +79,8 @@ fn evidence(ledger: Ledger, key: Key, files: [Text]) -> Text {
 }
 
 fn describe_copies(copies: Copies, files: [Text]) -> Text {
+  claim not result.has('\n')
+
   first = describe_place(copies.first, files)
   second = copies.second else return "at {first}"
   more = if copies.count > 2 { " and {copies.count - 2} more" } else { "" }
@@ -48,8 +96,13 @@ fn describe_line(place: Place, files: [Text]) -> Text {
 }
 
 fn summary(ledger: Ledger, file_count: Size) -> Text {
+  claim result.starts_with(
+    "{if ledger.passes() { "PASS" } else { "FAIL" }}: {ledger.committed.size} committed ({ledger.keys_in(:clean).size} clean, {ledger.keys_in(:duplicated).size} duplicated, {ledger.keys_in(:missing).size} missing, {ledger.keys_in(:early).size} early), {ledger.uncommitted.size} uncommitted, "
+  )
+  claim not result.has('\n')
+
   verdict = if ledger.passes() { "PASS" } else { "FAIL" }
   groups = Group.all.map(group => "{ledger.keys_in(group).size} {group.name}").join(", ")
   "{verdict}: {ledger.committed.size} committed ({groups}), {ledger.uncommitted.size} uncommitted, "
-    + "{file_count.with_noun("file")} read\n"
+    + "{file_count.with_noun("file")} read"
 }
