@@ -4,6 +4,7 @@ import io
 import ./audit { Audit }
 import ./commit_log { CommitLog }
 import ./key_search
+import ./keys { Key }
 import ./outputs
 import ./report
 
@@ -26,6 +27,15 @@ Options is cli.Cli { commit_log as "COMMIT_LOG", output_folder as "OUTPUT_FOLDER
 data BadCommit { line: Int, problem: commit_log.Problem }
 
 fn read_commit_log(path: Path) -> CommitLog {
+  // A line that's refused or can't be read isn't passed over.
+  claim if succeeds {
+    any io.reader(opened) returned _ { opened == path }
+  }
+
+  claim if succeeds {
+    io.Reader.each_line returned _ and CommitLog.add_line never failed
+  }
+
   var log = CommitLog.new(), number = 0
   io.reader(path).each_line(line => {
     number += 1
@@ -36,6 +46,25 @@ fn read_commit_log(path: Path) -> CommitLog {
 }
 
 fn scan_files(log: CommitLog, files: [io.WalkEntry]) -> Audit {
+  claim if succeeds {
+    every key: Key { result.ledger.window_of(key) == log.window_of.get(key) }
+  }
+
+  // Every file is opened and read once, without an error or a change.
+  claim if succeeds {
+    every entry in files {
+      any io.open(path) returned _ { path == entry.path }
+    }
+  }
+
+  claim if succeeds {
+    io.File.each_line.calls.size == files.size and result.files_read == files.size
+  }
+
+  claim if succeeds {
+    io.File.each_line never failed and io.File.fail_if_changed never failed
+  }
+
   var progress = Audit.new(log)
   for entry in files {
     file = io.open(entry.path)
@@ -48,6 +77,27 @@ fn scan_files(log: CommitLog, files: [io.WalkEntry]) -> Audit {
 
 // Prints the report, and returns whether the audit passed.
 fn run_audit(log_path: Path, folder: Path) -> Bool {
+  // All that's printed is the report of the scan, and the result is that scan's verdict.
+  claim if succeeds {
+    any scan_files returned scan {
+      result == scan.ledger.passes() and any report.render(ledger, _) returned text {
+        identical(ledger, scan.ledger) and io.printed() == text.bytes
+      }
+    }
+  }
+
+  // The scan is of this commit log and of all this folder's files, which are checked afterward.
+  claim before scan_files(log, files) {
+    (any read_commit_log(path) returned commits { path == log_path and identical(commits, log) })
+      and any outputs.list(path, _) returned listed { path == folder and identical(listed, files) }
+  }
+
+  claim before outputs.check_unchanged(path, _, listed) {
+    path == folder and any scan_files(_, files) returned _ { identical(files, listed) }
+  }
+
+  claim before io.write_stdout { outputs.check_unchanged returned _ }
+
   log = read_commit_log(log_path)
   files = outputs.list(folder, log_path)
   found = scan_files(log, files).ledger
@@ -57,6 +107,18 @@ fn run_audit(log_path: Path, folder: Path) -> Bool {
 }
 
 fn main() -> u8 {
+  claim every run_audit returned passed {
+    result == if passed { 0 } else { 1 }
+  }
+
+  claim if run_audit failed _ { result == 2 }
+  claim if cli.read<Options> returned _ { run_audit.calls.size == 1 }
+  claim before run_audit(log_path, folder) {
+    any cli.read<Options> returned options {
+      log_path == options.commit_log.path() and folder == options.output_folder.path()
+    }
+  }
+
   options = cli.read<Options>("audit-once") catch e { return cli.report(e) }
   passed = run_audit(options.commit_log.path(), options.output_folder.path()) catch e {
     message: LogLine = match e {

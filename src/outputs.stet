@@ -9,8 +9,19 @@ pub data FolderChanged {}
 
 // Reading a link could count a file twice, and skipping it could hide a duplicate, so it's refused.
 pub fn list(folder: Path, commit_log: Path) -> List<io.WalkEntry> {
+  // Only folders and the commit log are left out.
+  claim if succeeds {
+    any io.walk(path, _, _) returned entries {
+      path == folder
+        and every entry in entries { result.has(entry) or is_let_off(entry, commit_log) }
+    }
+  }
+
   var files = List<io.WalkEntry>()
-  for entry in io.walk(folder, _ => true) {
+  entries = io.walk(folder, _ => true)
+  for at, entry in entries {
+    invariant every done in entries[..at] { files.has(done) or is_let_off(done, commit_log) }
+
     if entry.stat.kind is :folder { continue }
     if entry.stat.kind is not :file { fail NotRegularFile { name: entry.name } }
 
@@ -18,8 +29,15 @@ pub fn list(folder: Path, commit_log: Path) -> List<io.WalkEntry> {
     if not io.is_same_file(entry.path, commit_log) { files.push(entry) }
   }
 
+  spec unsorted = files
   files.sort_by(file => order_of(file.name))
+  prove every file in unsorted { files.has(file) }
   files
+}
+
+spec fn is_let_off(entry: io.WalkEntry, commit_log: Path) -> Bool {
+  entry.stat.kind is :folder
+    or any io.is_same_file(one, other) returned true { one == entry.path and other == commit_log }
 }
 
 // Call this after reading the `listed` files. One that was added or rotated meanwhile hasn't been
