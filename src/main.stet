@@ -61,6 +61,7 @@ fn scan_files(log: CommitLog, files: [io.WalkEntry]) -> Audit {
     io.File.each_line.calls.size == files.size and result.files_read == files.size
   }
 
+  claim if succeeds { io.File.fail_if_changed.calls.size == files.size }
   claim if succeeds {
     io.File.each_line never failed and io.File.fail_if_changed never failed
   }

@@ -77,6 +77,43 @@ test "a folder that can't be listed in full gives no verdict" with scenarios {
   })
 }
 
+test "a disk that fails at any point gives no verdict" with scenarios {
+  with_tool(() => {
+    for call in 0..100 {
+      scenarios.main_host().edit_disk((edit disk) => { disk.failing_calls = [call] })
+      result = run_command("log out")
+      var has_failed = false
+      scenarios.main_host().edit_disk((edit disk) => { has_failed = disk.failing_calls.is_empty() })
+      if not has_failed {
+        expect call > 0 and result == passed(2)
+        return
+      }
+
+      expect result.exit_code == 2 and result.stdout == ""
+    }
+
+    panic("the command makes more calls than were tried")
+  })
+}
+
+test "a key is found wherever a read of its file ends" with scenarios {
+  with_tool(() => {
+    // Records of 33 bytes put a key across every boundary that's a power of two.
+    write_file("out/part-2", "{b}\n".repeat(5000))
+    expect run_command("log out").stdout.lines()[0]
+      == "duplicated {b} window w2, at part-2:1:1 and part-2:2:1 and 4998 more"
+  })
+}
+
+test "a byte-order mark hides neither a commit nor a watermark" with scenarios {
+  with_tool(() => {
+    write_file("log", "\u{feff}{a} w1\r\n{b} w2")
+    write_file("out/part-2", "\u{feff}WATERMARK w2\n{b}")
+    write_file("out/part-1", "\u{feff}WATERMARK w1\n{a}")
+    expect run_command("log out") == passed(2)
+  })
+}
+
 test "a failed read isn't taken for the end of a file"
     with Fs, Disk, FileInfo, FileControl = FakeDisk.new() {
   Fs.files["out/part-1"] = copy a.bytes

@@ -13,7 +13,9 @@ BEGIN {
     print "WATERMARK w" window > file
     for (n = window * 1000; n < (window + 1) * 1000; n++) {
       print key(n), "w" window > "log"
-      if (n != 20000 && n != 30000) print filler "id=" key(n) > file
+
+      # Half of the keys touch the hex digit d, so they have to be searched for and not just read.
+      if (n != 20000 && n != 30000) print filler (n % 2 ? "id" : "id=") key(n) > file
     }
     close(file)
   }
@@ -22,15 +24,16 @@ BEGIN {
   for (n = 0; n < 5000; n++) printf "%s", filler > "outputs/part-50"
   printf "%s %s", key(10000), key(60000) > "outputs/part-50"
 
-  print "duplicated", key(10000) > "expected"
-  print "missing", key(20000) > "expected"
-  print "early", key(30000) > "expected"
-  print "uncommitted", key(60000) > "expected"
+  width = length(filler)
+  print "duplicated", key(10000), "window w10, at part-10:2:" width + 4, "and part-50:1:" 5000 * width + 1 > "expected"
+  print "missing", key(20000), "window w20" > "expected"
+  print "early", key(30000), "window w30, at part-30:1:10, before the watermark at part-30:2" > "expected"
+  print "uncommitted", key(60000), "at part-50:1:" 5000 * width + 34 > "expected"
 }'
 
 code=0
 "$PROGRAM" log outputs > report || code=$?
 test "$code" = 1
-sed '$d' report | cut -d ' ' -f 1,2 | diff expected -
+sed '$d' report | diff expected -
 test "$(tail -n 1 report)" = \
   'FAIL: 50000 committed (49997 clean, 1 duplicated, 1 missing, 1 early), 1 uncommitted, 51 files read'

@@ -31,6 +31,14 @@ expect_text stdout 'PASS: 1 committed (1 clean,'
 
 cat log | expect_exit 0 "$PROGRAM" /dev/stdin outputs
 
+# A file is read even if its name isn't UTF-8.
+odd_name=$(printf 'outputs/replay-\377')
+if echo "$key" 2> /dev/null > "$odd_name"; then
+  expect_exit 1 "$PROGRAM" log outputs
+  expect_text stdout "duplicated $key window w1, at part-1:2:4 and replay-"
+  rm "$odd_name"
+fi
+
 ln -s part-1 outputs/latest
 expect_exit 2 "$PROGRAM" log outputs
 expect_text stderr "latest isn't a regular file"
