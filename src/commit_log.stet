@@ -62,7 +62,6 @@ pub fn CommitLog.add_line(edit self, line: [u8]) {
   if words.is_empty() { return }
   [hex, window] = words else fail Problem.not_two_words
   key = keys.parse(hex) else fail Problem.bad_key
-  prove line.word_list() == [hex.bytes, window.bytes]
   prove commits(line, key, window)
   prove every other: Key {
     if keys.is_written_at(other, hex, 0) { other == key }

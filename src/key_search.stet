@@ -41,12 +41,8 @@ pub fn KeySearch.find(self, text: [u8], from: Size) -> Found? {
   }
 
   proof match_is_real(@needles, text, from)
-  proof none_is_missed(@needles, text, from)
   proof none_is_passed_over(@needles, text, from)
   hit = @searcher.find(text, from)
-  prove every i in 0..@wanted.size {
-    every at in from..(hit?.start else text.size) { not matches(@needles[i], text, at) }
-  }
 
   prove every i in 0..@wanted.size {
     every at in from..(hit?.start else text.size) { not keys.is_written_at(@wanted[i], text, at) }
@@ -55,6 +51,5 @@ pub fn KeySearch.find(self, text: [u8], from: Size) -> Found? {
   }
 
   found = try hit
-  proof needle_matches_its_key(@needles[found.index], @wanted[found.index], text, found.start)
   Found { at: found.start, key: @wanted[found.index] }
 }

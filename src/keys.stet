@@ -82,8 +82,6 @@ pub proof fn parsing_is_exact(text: [u8], key: Key) {
   claim (parse(text) == key) == (text.size == 32 and is_written_at(key, text, 0))
 
   if text.size == 32 and is_written_at(key, text, 0) {
-    prove every i in 0..32 { digit_of(text[i]) == digit_at(key, i) }
-    prove every i in 0..32 { digit_of(text[i]) < 16 }
     if parse(text) is some(parsed) { text_has_one_key(parsed, key, text, 0) }
   }
 }

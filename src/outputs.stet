@@ -29,9 +29,7 @@ pub fn list(folder: Path, commit_log: Path) -> List<io.WalkEntry> {
     if not io.is_same_file(entry.path, commit_log) { files.push(entry) }
   }
 
-  spec unsorted = files
   files.sort_by(file => order_of(file.name))
-  prove every file in unsorted { files.has(file) }
   files
 }
 

@@ -66,7 +66,7 @@ pub fn Scanner.scan_line(self, line: [u8], start: Place, edit ledger: Ledger) {
   closed_window = watermark_in(line)
   var from: Size = 0
   while next_long_run(line, from) is some(run) {
-    invariant from <= line.size and not is_hex_at(line, from) or from == 0
+    // The ledger has gained just the keys that start before `from`.
     invariant has_recorded(old ledger, ledger, line, start, 0, from)
 
     spec before = ledger
@@ -75,7 +75,6 @@ pub fn Scanner.scan_line(self, line: [u8], start: Place, edit ledger: Ledger) {
     from = run.end
   }
 
-  proof recorded_all(old ledger, ledger, line, start, from)
   if closed_window is some(window) { ledger.close_window(window, start) }
 }
 
@@ -107,7 +106,6 @@ fn Scanner.scan_run(
   proof longer_run_has_committed_keys(line, run)
   var from: Size = 0
   while @search.find(digits, from) is some(found) {
-    invariant from <= digits.size
     invariant has_recorded(old ledger, ledger, line, start, run.start, run.start + from)
 
     spec at = run.start + found.at

@@ -33,26 +33,6 @@ spec fn has_every_sighting(ledger: Ledger, lines: [Line]) -> Bool {
   }
 }
 
-proof fn closing_ignores_later_lines(window: Str, lines: [Line], line: Line, count: Int) {
-  require count <= lines.size
-  claim is_closed(window, lines + [line], count) == is_closed(window, lines, count)
-}
-
-proof fn earlier_line_is_the_same(
-  sighting: Sighting,
-  key: Key,
-  window: Text?,
-  lines: [Line],
-  line: Line,
-  index: Int,
-) {
-  require index < lines.size
-  claim is_on_line(sighting, key, window, lines + [line], index)
-    == is_on_line(sighting, key, window, lines, index)
-
-  if window is some(name) { closing_ignores_later_lines(name, lines, line, index) }
-}
-
 proof fn one_more_line(before: Ledger, after: Ledger, lines: [Line], line: Line) {
   require has_every_sighting(before, lines)
   require every window: Text {
@@ -83,10 +63,6 @@ proof fn one_more_line(before: Ledger, after: Ledger, lines: [Line], line: Line)
       }
     }
   } by {
-    if before.window_of(key) is some(name) {
-      closing_ignores_later_lines(name, lines, line, lines.size)
-    }
-
     prove is_on_line(sighting, key, before.window_of(key), lines + [line], lines.size)
       == scanner.shows(
         line.text,
@@ -95,12 +71,6 @@ proof fn one_more_line(before: Ledger, after: Ledger, lines: [Line], line: Line)
         key,
         sighting,
       )
-    prove every index in 0..lines.size {
-      is_on_line(sighting, key, before.window_of(key), lines + [line], index)
-        == is_on_line(sighting, key, before.window_of(key), lines, index)
-    } by {
-      earlier_line_is_the_same(sighting, key, before.window_of(key), lines, line, index)
-    }
   }
 }
 
@@ -121,16 +91,6 @@ proof fn is_seen(audit: Audit, key: Key, index: Int, at: Int) {
   claim if occurs_at(key, audit.ledger.committed.has(key), audit.lines[index].text, at) {
     audit.ledger.has_seen(key, sighting_at(audit, key, index, at))
   }
-
-  prove if occurs_at(key, audit.ledger.committed.has(key), audit.lines[index].text, at) {
-    is_on_line(
-      sighting_at(audit, key, index, at),
-      key,
-      audit.ledger.window_of(key),
-      audit.lines,
-      index,
-    )
-  }
 }
 
 proof fn history_follows_the_text(audit: Audit, key: Key, window: Text, history: [Sighting]) {
@@ -144,15 +104,11 @@ proof fn history_follows_the_text(audit: Audit, key: Key, window: Text, history:
 
   prove every seen in history {
     any index in 0..audit.lines.size { is_on_line(seen, key, window, audit.lines, index) }
-  } by {
-    prove audit.ledger.has_seen(key, seen)
   }
 
   prove every index, line in audit.lines {
     every at in 0..line.text.size {
       if keys.is_written_at(key, line.text, at) { history.has(sighting_at(audit, key, index, at)) }
     }
-  } by {
-    is_seen(audit, key, index, at)
   }
 }

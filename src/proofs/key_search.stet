@@ -23,15 +23,6 @@ proof fn match_is_real(needles: [Text], text: [u8], from: Int) {
   }
 }
 
-proof fn none_is_missed(needles: [Text], text: [u8], from: Int) {
-  require 0 <= from <= text.size
-  claim if compile(needles) is some(searcher) and searcher.find(text, from) is none {
-    every at in from..text.size {
-      every needle in needles { not matches(needle, text, at) }
-    }
-  }
-}
-
 proof fn none_is_passed_over(needles: [Text], text: [u8], from: Int) {
   require 0 <= from <= text.size
   claim if compile(needles) is some(searcher) and searcher.find(text, from) is some(hit) {

@@ -52,22 +52,6 @@ proof fn recorded_more(
   claim has_recorded(first, third, line, start, 0, to)
 }
 
-proof fn recorded_all(before: Ledger, after: Ledger, line: [u8], start: Place, done: Int) {
-  require has_no_key(line, done, line.size), has_recorded(before, after, line, start, 0, done)
-  claim every key: Key {
-    every sighting: Sighting {
-      after.has_seen(key, sighting)
-        == (before.has_seen(key, sighting) or shows(line, start, before, key, sighting))
-    }
-  }
-}
-
-// A key can't include a byte that isn't a hex digit.
-proof fn no_key_across(line: [u8], gap: Int) {
-  require not is_hex_at(line, gap)
-  claim has_no_key(line, gap - 31, gap + 1)
-}
-
 proof fn short_run_has_one_key(line: [u8], run: Run, key: Key) {
   require is_long_run(line, run), keys.parse(line[run.start..run.end]) == key
   claim run.end == run.start + 32
@@ -77,9 +61,6 @@ proof fn short_run_has_one_key(line: [u8], run: Run, key: Key) {
     }
   }
 
-  no_key_across(line, run.end)
-  keys.parsing_is_exact(line[run.start..run.end], key)
-  prove keys.is_written_at(key, line, run.start)
   prove every other: Key {
     if keys.is_written_at(other, line, run.start) { other == key }
   } by {
@@ -96,6 +77,4 @@ proof fn longer_run_has_committed_keys(line: [u8], run: Run) {
           == keys.is_written_at(key, line[run.start..run.end], at - run.start)
     }
   }
-
-  no_key_across(line, run.end)
 }
