@@ -23,4 +23,4 @@
 - Hidden files are read too. If the commit log is inside the folder, it's skipped.
 - An entry that isn't a regular file or a folder, such as a link, stops the audit with exit code 2. So does a file that can't be read.
 - An output file that's changed, added, removed or renamed during the audit stops it with exit code 2. A change is seen by the file's size and modification time.
-- Findings are listed as duplicated, missing and early, each in the commit log's order, and then uncommitted, in the order found. Each gives the key's first two places and counts the others. Columns count bytes.
+- Findings are listed as duplicated, missing and early, each in the commit log's order, and then uncommitted, in the order found. Each gives the key's first two places and counts the others. Columns count bytes, and a byte-order mark at the start of a file is ignored.

@@ -17,18 +17,32 @@ It exits with 0 if all is well, 1 if it found something wrong, and 2 if the audi
 
 ## The input
 - **The commit log** has a line `KEY WINDOW` for each key. A key is 32 hex digits, in either case, and a window is any one word.
-- **The output files** are free text. They're read as one stream, in order of name, with subfolders included and `part-9` before `part-10`. Unpack any compressed ones first, since their keys can't be seen.
+- **The output files** are free text. They're read as one stream, in order of name, with subfolders included and `part-9` before `part-10`. Unpack any compressed ones first, and convert any UTF-16, since their keys can't be seen. They have to stay as they are until the audit ends.
 - **A watermark record** is a line `WATERMARK WINDOW`, with nothing else on it. The window's keys belong after it.
 
 It's meant for thousands of keys, and takes about 3 KB of memory for each. With 10,000 keys, it read 1 GB in 4 seconds. A million keys took 3 GB, and three million were refused.
 
 ## What's proved, and what's tested
-These are proved of the keys and watermarks that the scan finds:
+These are proved, for any lines of output. `src/text_rules.stet` has their exact terms.
 - Every committed key is in exactly one group: clean, duplicated, missing or early.
-- A key is duplicated exactly when two of its positions don't overlap, and missing exactly when it has none. Otherwise it's early exactly when it was found before its window's watermark.
-- No key is both committed and uncommitted.
-- The verdict is a pass exactly when every committed key is clean and none is uncommitted.
+- A key is duplicated exactly when its digits are at two positions that don't overlap, and missing exactly when they're nowhere. Otherwise it's early exactly when no earlier line is its window's watermark record.
+- A key is uncommitted exactly when it isn't committed and is a whole run of hex digits outside a watermark record. So no key is both.
+- The verdict is a pass exactly when every committed key is printed once, after its watermark, and no key is uncommitted.
 
-It's also proved that parsing a key's hex text and printing it back gives the same text in lowercase.
+These are proved of the rest of the command:
+- A line of the commit log adds the commit that it spells, and no other. It's refused only if it's malformed or gives a key a second window, and a refusal stops the audit.
+- Parsing a key's hex text and printing it back gives the same text in lowercase.
+- There's a verdict only if every file that the folder's listing gave, apart from the commit log, was opened, and no read failed.
+- The report has one line for each key that's wrong, which begins with its group and the key, and then a summary with the verdict and the number of keys in each group. No name can add a line.
+- That report is all that a finished audit prints to standard output. The exit code is then 0 for a pass and 1 otherwise, and it's 2 if the audit was refused.
 
-The rest is only tested: reading the commit log, choosing and ordering the files, finding the keys and watermarks in them, and turning the result into the report and the exit code. The tests compare the whole command with a plain model on generated outputs, and run it on 50,000 keys. That a key's copies are found in order is checked as the program runs.
+The proofs rely on Stet's own proofs of its libraries. They say nothing of a run that panics or runs out of memory, which has another exit code. That a key's copies are found in order is checked as the program runs.
+
+These are only tested:
+- Splitting the commit log and the files into lines, and handing on each line. The proofs begin at those lines.
+- Listing the subfolders, recognizing the commit log among the files, refusing links, and the order of the files.
+- Noticing that a file or the folder changed during the audit. The tests make a change before each of the command's file operations. One that keeps a file's size and modification time isn't noticed.
+- The rest of a finding's line: its window, its places and its count of copies.
+- That valid input gets a verdict at all, and isn't refused as having too many keys.
+
+The tests compare the whole report and the exit code with a plain model's, on generated commit logs and folders. They also fail each disk call in turn, and run the built program on 50,000 keys.
