@@ -25,8 +25,8 @@ It's meant for thousands of keys, and takes about 3 KB of memory for each. With 
 ## What's proved, and what's tested
 These are proved, for any lines of output. `src/text_rules.stet` has their exact terms.
 - Every committed key is in exactly one group: clean, duplicated, missing or early.
-- A key is duplicated exactly when its digits are at two positions that don't overlap, and missing exactly when they're nowhere. Otherwise it's early exactly when no earlier line is its window's watermark record.
-- A key is uncommitted exactly when it isn't committed and is a whole run of hex digits outside a watermark record. So no key is both.
+- A key is duplicated exactly when its digits are at two positions that don't overlap, and missing exactly when they're nowhere. Otherwise it's early exactly when it's printed on a line that doesn't come after a watermark record of its window.
+- A key is uncommitted exactly when it isn't committed and its 32 digits are a whole run of hex digits, outside a watermark record. So no key is both.
 - The verdict is a pass exactly when every committed key is printed once, after its watermark, and no key is uncommitted.
 
 These are proved of the rest of the command:

@@ -113,6 +113,10 @@ fn main() -> u8 {
   }
 
   claim if run_audit failed _ { result == 2 }
+  claim never uses Stdout except [run_audit, cli.read, cli.report]
+
+  // A valid command line always leads to one audit, of the paths that it gives.
+  claim cli.read<Options> called
   claim if cli.read<Options> returned _ { run_audit.calls.size == 1 }
   claim before run_audit(log_path, folder) {
     any cli.read<Options> returned options {
