@@ -39,6 +39,11 @@ if echo "$key" 2> /dev/null > "$odd_name"; then
   rm "$odd_name"
 fi
 
+gzip -c outputs/part-1 > outputs/part-2.gz
+expect_exit 2 "$PROGRAM" log outputs
+expect_text stderr "part-2.gz is compressed"
+rm outputs/part-2.gz
+
 ln -s part-1 outputs/latest
 expect_exit 2 "$PROGRAM" log outputs
 expect_text stderr "latest isn't a regular file"
