@@ -1,4 +1,6 @@
 // These tests run the real main on a simulated machine.
+import codec
+import printf
 import sim
 import system { FakeDisk }
 import server/scenarios { CommandResult, run_command, start_command, write_file }
@@ -111,6 +113,59 @@ test "a byte-order mark hides neither a commit nor a watermark" with scenarios {
     write_file("out/part-2", "\u{feff}WATERMARK w2\n{b}")
     write_file("out/part-1", "\u{feff}WATERMARK w1\n{a}")
     expect run_command("log out") == passed(2)
+  })
+}
+
+// What each tool wrote for a line with the key `a`.
+table Compressed | hex: Str {
+  gzip           | "1f8b08000000000000033330343236313533b7b04c4c4a4e494d3340e3730100217218d521000000"
+  zstd           | "28b52ffd2421bd000088303132333435363738396162636465660a010006994b5a22a94e"
+  pzstd          | "502a4d18040000002400000028b52ffd0458bd000088303132333435363738396162636465660a010006994b5a22a94e"
+  lz4            | "04224d186440a71a000000f80130313233343536373839616263646566100050636465660a00000000fe3003bd"
+  legacy_lz4     | "02214c181a000000f80130313233343536373839616263646566100050636465660a"
+  xz             | "fd377a585a000004e6d6b4460200210116000000742fe5a3e0002000175d00180c42926a67bc0ed1332ce4cc4229c09c34631410f0000000da1fd6fffd62c1240001332145c084981fb6f37d010000000004595a"
+  bzip2          | "425a68393141592653599f243dee000001490000107fe03f00200020aaa69808c02869a6003887a8a49a8aacbbe7ec32d36e3a2ee48a70a1213e487bdc"
+  fast_bzip2     | "425a68313141592653599f243dee000001490000107fe03f00200020aaa69808c02869a6003887a8a49a8aacbbe7ec32d36e3a2ee48a70a1213e487bdc"
+  zip            | "504b03041400080008004e64275e00000000000000002100000001000000723330343236313533b7b04c4c4a4e494d3340e3730100504b0708217218d51600000021000000504b01021e031400080008004e64275e217218d51600000021000000010000000000000001000000a4810000000072504b050600000000010001002f000000450000000000"
+}
+
+test "a compressed replay gives no verdict, whatever its name" with scenarios {
+  name = each("part-0", "part-3.txt", "retry/part-1.gz")
+  contents = codec.from_hex(each(Compressed.all).hex) else panic("the samples are hex")
+  with_tool(() => {
+    write_file("out/{name}", contents)
+    expect run_command("log out") == refused("the output {name} is compressed, so unpack it first")
+  })
+}
+
+type WideEncoding = utf16_le | utf16_be | utf32_le | utf32_be
+
+fn WideEncoding.encode(self, text: Str) -> List<u8> {
+  match self {
+    :utf16_le => text.to_utf16().flat_map(unit => copy unit.le_bytes()[..])
+    :utf16_be => text.to_utf16().flat_map(unit => copy unit.be_bytes()[..])
+    :utf32_le => text.char_list().flat_map(c => copy u32(Int(c)).le_bytes()[..])
+    :utf32_be => text.char_list().flat_map(c => copy u32(Int(c)).be_bytes()[..])
+  }
+}
+
+test "a replay in UTF-16 or UTF-32 gives no verdict" (text: Text) with scenarios {
+  // Such a file is known by its byte-order mark, or else by the ASCII that it starts with.
+  start = each("\u{feff}", "id=", "\r\n")
+  contents = each(WideEncoding.all).encode("{start}{text} {a}")
+  with_tool(() => {
+    write_file("out/part-3", contents)
+    expect run_command("log out")
+      == refused("the output part-3 is in UTF-16 or UTF-32, so convert it to UTF-8 first")
+  })
+}
+
+test "a replay in UTF-8 is found, however its file starts" (text: Text) with scenarios {
+  // Some of these begin as a compressed file does. A crash can leave zeros in a log.
+  start = each("", "PK", "BZh9", "(", "P*M", "\0".repeat(16), "x\0\0\0\0\0\0\0")
+  with_tool(() => {
+    write_file("out/part-3", "{start}{printf.replace_control_chars(text)} {a}")
+    expect run_command("log out").stdout.starts_with("duplicated {a} window w1, at part-1:2:4 and")
   })
 }
 
