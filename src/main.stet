@@ -3,6 +3,7 @@ import cli
 import io
 import ./audit { Audit }
 import ./commit_log { CommitLog }
+import ./encoding
 import ./key_search
 import ./keys { Key }
 import ./outputs
@@ -66,9 +67,15 @@ fn scan_files(log: CommitLog, files: [io.WalkEntry]) -> Audit {
     io.File.each_line never failed and io.File.fail_if_changed never failed
   }
 
+  // None is in an encoding that's known to hide its keys.
+  claim if succeeds {
+    encoding.check_searchable.calls.size == files.size and encoding.check_searchable never failed
+  }
+
   var progress = Audit.new(log)
   for entry in files {
     file = io.open(entry.path)
+    encoding.check_searchable(file, entry.name)
     file.fail_if_changed(() => file.each_line(line => progress.add_line(line)))
     progress.end_file()
   }
@@ -130,6 +137,7 @@ fn main() -> u8 {
       io.Error(error) => "{error}"
       BadCommit(bad) => "line {bad.line} of the commit log: {bad.problem.message}"
       outputs.NotRegularFile(entry) => "the output {entry.name} isn't a regular file"
+      encoding.Unsearchable(file) => "the output {file.name} {file.encoding.message}"
       outputs.FolderChanged(_) => "the output folder changed during the audit"
       key_search.TooManyKeys(_) => "the commit log has too many keys to search for at once"
     }

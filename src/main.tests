@@ -173,6 +173,9 @@ test "a failed read isn't taken for the end of a file"
     with Fs, Disk, FileInfo, FileControl = FakeDisk.new() {
   Fs.files["out/part-1"] = copy a.bytes
   files = outputs.list("out", "log")
+
+  // The first read is of the file's encoding, and the second is of its lines.
+  if each(false, true) { Disk.read_at_yielding.answer_next(:ok(0)) }
   Disk.read_at_yielding.answer_next(:failed(:denied))
   expect scan_files(CommitLog.new(), files) fails io.Error { reason: :denied, .. }
 }

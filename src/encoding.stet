@@ -1,0 +1,47 @@
+// Recognizes, by its first bytes, an output file whose keys a search of its bytes wouldn't find.
+import io
+
+pub table Encoding | message: LogLine {
+  compressed       | "is compressed, so unpack it first"
+  wide             | "is in UTF-16 or UTF-32, so convert it to UTF-8 first"
+}
+
+pub data Unsearchable { name: Text, encoding: Encoding }
+
+const longest_signature = 10
+
+// Such a file would seem to have no keys, and so could hide a duplicate.
+pub fn check_searchable(file: io.File, name: Str) {
+  var start = [u8(0); longest_signature]
+  size = file.read_at(0, edit start)
+  if is_compressed(start[..size]) { fail Unsearchable { name, encoding: :compressed } }
+  if is_wide(start[..size]) { fail Unsearchable { name, encoding: :wide } }
+}
+
+fn is_compressed(start: [u8]) -> Bool {
+  match start {
+    [0x1f, 0x8b, ..] => true  // gzip
+    [0x28, 0xb5, 0x2f, 0xfd, ..] => true  // zstd
+    [0x04, 0x22, 0x4d, 0x18, ..] | [0x02, 0x21, 0x4c, 0x18, ..] => true  // lz4
+    [0x50..=0x5f, 0x2a, 0x4d, 0x18, ..] => true  // a skippable frame of zstd or lz4
+    [0xfd, '7', 'z', 'X', 'Z', 0, ..] => true  // xz
+    ['B', 'Z', 'h', '1'..='9', '1', 'A', 'Y', '&', 'S', 'Y', ..] => true  // bzip2
+    ['P', 'K', 3, 4, ..] => true  // zip
+    else => false
+  }
+}
+
+// Without a byte-order mark, it takes two ASCII characters to tell. Zeros alone say nothing, since
+// a crash can leave them in a log.
+fn is_wide(start: [u8]) -> Bool {
+  match start {
+    [0xff, 0xfe, ..] | [0xfe, 0xff, ..] | [0, 0, 0xfe, 0xff, ..] => true
+    [a, 0, b, 0, ..] if are_ascii_text(a, b) => true
+    [0, a, 0, b, ..] if are_ascii_text(a, b) => true
+    [a, 0, 0, 0, b, 0, 0, 0, ..] if are_ascii_text(a, b) => true
+    [0, 0, 0, a, 0, 0, 0, b, ..] if are_ascii_text(a, b) => true
+    else => false
+  }
+}
+
+fn are_ascii_text(a: u8, b: u8) -> Bool { [a, b].all(byte => byte is ' '..='~' or byte.is_space()) }
