@@ -1,5 +1,6 @@
 // These tests run the real main on a simulated machine.
 import codec
+import file_details
 import printf
 import sim
 import system { FakeDisk }
@@ -240,6 +241,37 @@ test "a file that's rotated during the audit can't hide a replay" with scenarios
 test "a file that appears during the audit gives no verdict" with scenarios {
   expect results_when_interrupted(() => write_file("out/part-4", ""))
     == [replayed_in("part-3", 4), folder_changed(), replayed_in("part-3", 3)]
+}
+
+// Writes a file in place and gives it a fixed modification time, as `cp -p` can.
+fn write_backdated(path: Path, text: Str) {
+  io.open_to_write(path).write_at(0, text)
+  time = system.FileTime.from_seconds(1_000_000_000)
+  file_details.set_times(path, time, time)
+}
+
+test "two files of one size and age that swap names can't hide a replay" with scenarios {
+  with_tool(() => {
+    for operation in 1..100 {
+      write_backdated("out/part-3", "-".repeat(32))
+      write_backdated("out/part-4", a)
+      (result, changed) = sim.pause_at_file_operation(
+        operation,
+        1m,
+        () => run_command("log out"),
+        _ => {
+          io.rename("out/part-3", "spare")
+          io.rename("out/part-4", "out/part-3")
+          io.rename("spare", "out/part-4")
+        },
+      )
+
+      if changed is none { return }
+      expect result != passed(4)
+    }
+
+    panic("the command has more file operations than were tried")
+  })
 }
 
 test "a report that nobody receives isn't a pass" with scenarios {
