@@ -407,3 +407,70 @@ test "a correct pipeline passes, until one of its records is lost, repeated or m
   expect (expected.exit_code == 0) == (fault is :no_fault)
   expect_audit(commits.map(commit => "{commit.key} {commit.window}\n").join(""), files, expected)
 }
+
+// Each is 32 bytes, so a file that goes from one to another keeps its size.
+table Record | text: Str {
+  blank      | "--------------------------------"
+  watermark  | "WATERMARK w1                    "
+  first_key  | "0123456789abcdef0123456789abcdef"
+  second_key | "fedcba9876543210fedcba9876543210"
+}
+
+data Inputs { parts: [Record; 3] }
+
+// How a file gets its new contents. The last two keep its modification time.
+type Rewrite = plain | in_place | by_rename
+
+fn Inputs.files(self) -> List<model.OutputFile> {
+  List.filled_by(3, i => model.OutputFile { name: "part-{i}", text: @parts[i].text })
+}
+
+fn Inputs.audit(self) -> CommandResult {
+  model.audit([model.Commit { key: a, window: "w1" }], @files())
+}
+
+fn Inputs.write(self, rewrite: Rewrite) {
+  for file in @files() { rewrite.apply("out/{file.name}", file.text) }
+}
+
+fn Rewrite.apply(self, path: Path, text: Str) {
+  match self {
+    :plain => io.open_to_write(path).write_at(0, text)
+    :in_place => write_backdated(path, text)
+    :by_rename => {
+      write_backdated("spare", text)
+      io.rename("spare", path)
+    }
+  }
+}
+
+test "a verdict is never of a mixture of the inputs before and after a change" (
+  before: Inputs,
+  after: Inputs,
+  rewrite: Rewrite,
+) with scenarios {
+  log = "{a} w1\n"
+  scenarios.run(main, autostart: false, files: [("log", log.bytes)], () => {
+    io.make_folders("out")
+    for operation in 1..100 {
+      before.write(:in_place)
+      (result, changed) = sim.pause_at_file_operation(
+        operation,
+        1m,
+        () => run_command("log out"),
+        _ => after.write(rewrite),
+      )
+
+      if changed is none {
+        expect result == before.audit()
+        return
+      }
+
+      expect result == before.audit()
+        or result == after.audit()
+        or (result.exit_code == 2 and result.stdout == "")
+    }
+
+    panic("the command has more file operations than were tried")
+  })
+}
