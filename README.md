@@ -42,7 +42,7 @@ These are only tested:
 - Splitting the commit log and the files into lines, and handing on each line. The proofs begin at those lines.
 - Listing the subfolders, recognizing the commit log among the files, refusing links, and the order of the files.
 - Recognizing a compressed file, UTF-16 or UTF-32.
-- Noticing that a file or the folder changed during the audit. The tests make a change before each of the command's file operations. One that keeps a file's size and modification time isn't noticed.
+- Noticing that a file or the folder changed during the audit. The tests make a change before each of the command's file operations. One that keeps a file's size and both its modification and status-change times isn't noticed, as can happen within a tick of the disk's clock or through a memory mapping.
 - The rest of a finding's line: its window, its places and its count of copies.
 - That valid input gets a verdict at all, and isn't refused as having too many keys.
 

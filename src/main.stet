@@ -100,16 +100,22 @@ fn run_audit(log_path: Path, folder: Path) -> Bool {
       and any outputs.list(path, _) returned listed { path == folder and identical(listed, files) }
   }
 
-  claim before outputs.check_unchanged(path, _, listed) {
-    path == folder and any scan_files(_, files) returned _ { identical(files, listed) }
+  claim before scan_files { outputs.versions_of returned _ }
+  claim before outputs.check_unchanged(path, _, expected) {
+    path == folder and any scan_files(_, files) returned _ {
+      any outputs.versions_of(listed) returned versions {
+        identical(files, listed) and identical(versions, expected)
+      }
+    }
   }
 
   claim before io.write_stdout { outputs.check_unchanged returned _ }
 
   log = read_commit_log(log_path)
   files = outputs.list(folder, log_path)
+  versions = outputs.versions_of(files)
   found = scan_files(log, files).ledger
-  outputs.check_unchanged(folder, log_path, files)
+  outputs.check_unchanged(folder, log_path, versions)
   io.write_stdout(report.render(found, files.map(file => file.name)))
   found.passes()
 }

@@ -222,11 +222,12 @@ fn refusals(is_shorter: Bool) -> List<CommandResult> {
   [folder_changed(), changed, refused("\"out/part-3\": it's busy"), changed, folder_changed()]
 }
 
-// In these tests, only a change before the first listing or after the second leaves a verdict.
+// In these tests, only a change before the first look at a file or after the last leaves a verdict.
+// The command's last file operation is a look at part-3.
 test "a file that changes while it's read gives no verdict" with scenarios {
   size = each(1, 32, 100)  // It shrinks, keeps its size or grows.
   expect results_when_interrupted(() => write_file("out/part-3", "-".repeat(size)))
-    == [passed(3)] + refusals(size < 32) + [replayed_in("part-3", 3)]
+    == [passed(3)] + refusals(size < 32)
 }
 
 test "a file that's rotated during the audit can't hide a replay" with scenarios {
@@ -235,7 +236,7 @@ test "a file that's rotated during the audit can't hide a replay" with scenarios
     write_file("out/part-3", "")
   })
 
-  expect results == [replayed_in("part-4", 4)] + refusals(true) + [replayed_in("part-3", 3)]
+  expect results == [replayed_in("part-4", 4)] + refusals(true)
 }
 
 test "a file that appears during the audit gives no verdict" with scenarios {

@@ -1,6 +1,6 @@
 // Decides which files in the output folder are read, and in what order.
 import io
-import system
+import ./file_version { Version }
 
 const digits = ascii_set("0123456789")
 
@@ -38,15 +38,14 @@ spec fn is_let_off(entry: io.WalkEntry, commit_log: Path) -> Bool {
     or any io.is_same_file(one, other) returned true { one == entry.path and other == commit_log }
 }
 
-// Call this after reading the `listed` files. One that was added or rotated meanwhile hasn't been
-// read, and could hide a duplicate.
-pub fn check_unchanged(folder: Path, commit_log: Path, listed: [io.WalkEntry]) {
-  if versions_of(list(folder, commit_log)) != versions_of(listed) { fail FolderChanged {} }
+pub fn versions_of(files: [io.WalkEntry]) -> List<(Text, Version?)> {
+  files.map(file => (file.name, file_version.of(file.path)))
 }
 
-// This leaves out the inode, which some file systems change for a file that nobody has touched.
-fn versions_of(files: [io.WalkEntry]) -> List<(Text, Int, system.FileTime)> {
-  files.map(file => (file.name, file.stat.size, file.stat.modified))
+// Call this after reading the files, with their versions from before. One that was added or rotated
+// meanwhile hasn't been read, and could hide a duplicate.
+pub fn check_unchanged(folder: Path, commit_log: Path, versions: [(Text, Version?)]) {
+  if versions_of(list(folder, commit_log)) != versions { fail FolderChanged {} }
 }
 
 // Sorts paths folder by folder, with numbers by their value, so that part-9 comes before part-10.
