@@ -275,6 +275,30 @@ test "two files of one size and age that swap names can't hide a replay" with sc
   })
 }
 
+test "a key that's committed during the audit isn't called uncommitted" with scenarios {
+  c = "c".repeat(32)
+  with_tool(() => {
+    for operation in 1..100 {
+      write_file("log", "{a} w1\n{b} w2\n")
+      write_file("out/part-3", "")
+      (result, changed) = sim.pause_at_file_operation(
+        operation,
+        1m,
+        () => run_command("log out"),
+        _ => {
+          write_file("log", "{a} w1\n{b} w2\n{c} w2\n")
+          write_file("out/part-3", c)
+        },
+      )
+
+      if changed is none { return }
+      expect not result.stdout.contains("uncommitted {c}")
+    }
+
+    panic("the command has more file operations than were tried")
+  })
+}
+
 test "a report that nobody receives isn't a pass" with scenarios {
   with_tool(() => {
     process = start_command("log out")
