@@ -441,7 +441,7 @@ table Record | text: Str {
   second_key | "fedcba9876543210fedcba9876543210"
 }
 
-data Inputs { parts: [Record; 3] }
+data Inputs { commits_first_key: Bool, parts: [Record; 3] }
 
 // How a file gets its new contents. The last two keep its modification time.
 type Rewrite = plain | in_place | by_rename
@@ -450,11 +450,16 @@ fn Inputs.files(self) -> List<model.OutputFile> {
   List.filled_by(3, i => model.OutputFile { name: "part-{i}", text: @parts[i].text })
 }
 
+fn Inputs.committed_key(self) -> Str {
+  if @commits_first_key { a } else { b }
+}
+
 fn Inputs.audit(self) -> CommandResult {
-  model.audit([model.Commit { key: a, window: "w1" }], @files())
+  model.audit([model.Commit { key: @committed_key(), window: "w1" }], @files())
 }
 
 fn Inputs.write(self, rewrite: Rewrite) {
+  rewrite.apply("log", "{@committed_key()} w1\n")
   for file in @files() { rewrite.apply("out/{file.name}", file.text) }
 }
 
@@ -474,8 +479,7 @@ test "a verdict is never of a mixture of the inputs before and after a change" (
   after: Inputs,
   rewrite: Rewrite,
 ) with scenarios {
-  log = "{a} w1\n"
-  scenarios.run(main, autostart: false, files: [("log", log.bytes)], () => {
+  scenarios.run(main, autostart: false, () => {
     io.make_folders("out")
     for operation in 1..100 {
       before.write(:in_place)
