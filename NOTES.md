@@ -23,5 +23,5 @@
 - Hidden files are read too. If the commit log is inside the folder, it's skipped.
 - An entry that isn't a regular file or a folder, such as a link, stops the audit with exit code 2. So does a file that can't be read.
 - So does a file whose first bytes show that it's gzip, zstd, lz4, xz, bzip2, zip, UTF-16 or UTF-32. The last two are known by a byte-order mark, or by starting with two ASCII characters. Any other file is searched as bytes.
-- An output file that's changed, added, removed or renamed during the audit stops it with exit code 2. A change is seen by the file's size, modification time and status-change time, so a `chmod` or a new hard link counts too.
+- An output file that's changed, added, removed or renamed during the audit stops it with exit code 2, and so does a change to the commit log, unless that's a pipe. A change is seen by the file's size, modification time and status-change time, so a `chmod` or a new hard link counts too.
 - Findings are listed as duplicated, missing and early, each in the commit log's order, and then uncommitted, in the order found. Each gives the key's first two places and counts the others. Columns count bytes, and a byte-order mark at the start of a file is ignored.

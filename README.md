@@ -17,8 +17,10 @@ It exits with 0 if all is well, 1 if it found something wrong, and 2 if the audi
 
 ## The input
 - **The commit log** has a line `KEY WINDOW` for each key. A key is 32 hex digits, in either case, and a window is any one word.
-- **The output files** are free text. They're read as one stream, in order of name, with subfolders included and `part-9` before `part-10`. Keys can't be seen in compressed files, UTF-16 or UTF-32, so a file that's recognized as one of those is refused. Unpack or convert any others too, such as Parquet or Snappy, which would seem to have no keys. The files have to stay as they are until the audit ends.
+- **The output files** are free text. They're read as one stream, in order of name, with subfolders included and `part-9` before `part-10`. Keys can't be seen in compressed files, UTF-16 or UTF-32, so a file that's recognized as one of those is refused. Unpack or convert any others too, such as Parquet or Snappy, which would seem to have no keys.
 - **A watermark record** is a line `WATERMARK WINDOW`, with nothing else on it. The window's keys belong after it.
+
+The commit log and the output files have to stay as they are until the audit ends.
 
 It's meant for thousands of keys, and takes about 3 KB of memory for each. With 10,000 keys, it read 1 GB in 4 seconds. A million keys took 3 GB, and three million were refused.
 
@@ -42,7 +44,7 @@ These are only tested:
 - Splitting the commit log and the files into lines, and handing on each line. The proofs begin at those lines.
 - Listing the subfolders, recognizing the commit log among the files, refusing links, and the order of the files.
 - Recognizing a compressed file, UTF-16 or UTF-32.
-- Noticing that a file or the folder changed during the audit. The tests make a change before each of the command's file operations. One that keeps a file's size and both its modification and status-change times isn't noticed, as can happen within a tick of the disk's clock or through a memory mapping.
+- Noticing that the commit log, a file or the folder changed during the audit. The tests make a change before each of the command's file operations. One that keeps a file's size and both its modification and status-change times isn't noticed, as can happen within a tick of the disk's clock or through a memory mapping.
 - The rest of a finding's line: its window, its places and its count of copies.
 - That valid input gets a verdict at all, and isn't refused as having too many keys.
 

@@ -4,6 +4,7 @@ import io
 import ./audit { Audit }
 import ./commit_log { CommitLog }
 import ./encoding
+import ./file_version
 import ./key_search
 import ./keys { Key }
 import ./outputs
@@ -26,6 +27,7 @@ data Options {
 Options is cli.Cli { commit_log as "COMMIT_LOG", output_folder as "OUTPUT_FOLDER" }
 
 data BadCommit { line: Int, problem: commit_log.Problem }
+data CommitLogChanged {}
 
 fn read_commit_log(path: Path) -> CommitLog {
   // A line that's refused or can't be read isn't passed over.
@@ -111,10 +113,12 @@ fn run_audit(log_path: Path, folder: Path) -> Bool {
 
   claim before io.write_stdout { outputs.check_unchanged returned _ }
 
+  log_version = file_version.of(log_path)  // A pipe has none, and its bytes can't change.
   log = read_commit_log(log_path)
   files = outputs.list(folder, log_path)
   versions = outputs.versions_of(files)
   found = scan_files(log, files).ledger
+  if file_version.of(log_path) != log_version { fail CommitLogChanged {} }
   outputs.check_unchanged(folder, log_path, versions)
   io.write_stdout(report.render(found, files.map(file => file.name)))
   found.passes()
@@ -142,6 +146,7 @@ fn main() -> u8 {
     message: LogLine = match e {
       io.Error(error) => "{error}"
       BadCommit(bad) => "line {bad.line} of the commit log: {bad.problem.message}"
+      CommitLogChanged(_) => "the commit log changed during the audit"
       outputs.NotRegularFile(entry) => "the output {entry.name} isn't a regular file"
       encoding.Unsearchable(file) => "the output {file.name} {file.encoding.message}"
       outputs.FolderChanged(_) => "the output folder changed during the audit"
