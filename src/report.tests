@@ -35,3 +35,8 @@ test "a name can't forge a line of the report, or control the terminal" {
   expect render(ledger, ["a\nPASS"]).lines()[0]
     == "duplicated {hex(0)} window w\u{fffd}, at a\u{fffd}PASS:1:1 and a\u{fffd}PASS:2:1"
 }
+
+test "the count of files is plain digits, like the others" {
+  expect render(ledger_of([]), List.filled(1001, Text()))
+    == "PASS: 0 committed (0 clean, 0 duplicated, 0 missing, 0 early), 0 uncommitted, 1001 files read\n"
+}
