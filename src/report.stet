@@ -96,9 +96,8 @@ fn describe_line(place: Place, files: [Text]) -> Text {
 }
 
 fn summary(ledger: Ledger, file_count: Size) -> Text {
-  claim result.starts_with(
-    "{if ledger.passes() { "PASS" } else { "FAIL" }}: {ledger.committed.size} committed ({ledger.keys_in(:clean).size} clean, {ledger.keys_in(:duplicated).size} duplicated, {ledger.keys_in(:missing).size} missing, {ledger.keys_in(:early).size} early), {ledger.uncommitted.size} uncommitted, "
-  )
+  claim result
+    == "{if ledger.passes() { "PASS" } else { "FAIL" }}: {ledger.committed.size} committed ({ledger.keys_in(:clean).size} clean, {ledger.keys_in(:duplicated).size} duplicated, {ledger.keys_in(:missing).size} missing, {ledger.keys_in(:early).size} early), {ledger.uncommitted.size} uncommitted, {file_count} {if file_count == 1 { "file" } else { "files" }} read"
   claim not result.has('\n')
 
   verdict = if ledger.passes() { "PASS" } else { "FAIL" }
