@@ -102,6 +102,7 @@ fn summary(ledger: Ledger, file_count: Size) -> Text {
 
   verdict = if ledger.passes() { "PASS" } else { "FAIL" }
   groups = Group.all.map(group => "{ledger.keys_in(group).size} {group.name}").join(", ")
+  noun = if file_count == 1 { "file" } else { "files" }
   "{verdict}: {ledger.committed.size} committed ({groups}), {ledger.uncommitted.size} uncommitted, "
-    + "{file_count.with_noun("file")} read"
+    + "{file_count} {noun} read"
 }
