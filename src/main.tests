@@ -108,6 +108,14 @@ test "a key is found wherever a read of its file ends" with scenarios {
   })
 }
 
+test "a replay is found in a line that isn't UTF-8" with scenarios {
+  with_tool(() => {
+    write_file("out/part-3", concat(["caf", [u8(0xe9), 0], a]))
+    expect run_command("log out").stdout.lines()[0]
+      == "duplicated {a} window w1, at part-1:2:4 and part-3:1:6"
+  })
+}
+
 test "a byte-order mark hides neither a commit nor a watermark" with scenarios {
   with_tool(() => {
     write_file("log", "\u{feff}{a} w1\r\n{b} w2")
@@ -277,21 +285,27 @@ test "two files of one size and age that swap names can't hide a replay" with sc
 
 test "a key that's committed during the audit isn't called uncommitted" with scenarios {
   c = "c".repeat(32)
+  command = each("log out", "link out")
   with_tool(() => {
+    file_details.make_symlink("log", "link")
     for operation in 1..100 {
       write_file("log", "{a} w1\n{b} w2\n")
       write_file("out/part-3", "")
       (result, changed) = sim.pause_at_file_operation(
         operation,
         1m,
-        () => run_command("log out"),
+        () => run_command(command),
         _ => {
           write_file("log", "{a} w1\n{b} w2\n{c} w2\n")
           write_file("out/part-3", c)
         },
       )
 
-      if changed is none { return }
+      if changed is none {
+        expect result == passed(3)
+        return
+      }
+
       expect not result.stdout.contains("uncommitted {c}")
     }
 
@@ -316,17 +330,19 @@ table SampleKey | text: Str {
   nines         | "99999999999999999999999999999999"
 }
 
-// One name begins another, and one looks like a key.
+// One name begins another, two differ only in case, and one looks like a key.
 table SampleWindow | text: Str {
   first            | "w1"
   second           | "w2"
   tenth            | "w10"
+  upper            | "W1"
   like_a_key       | "99999999999999999999999999999999"
 }
 
 // These are in the order that they have to be read.
 table SampleName | text: Str {
   hidden         | ".retry/part-3"
+  nested         | "part/2027/01/z"
   in_folder      | "part/z"
   first          | "part-1"
   second         | "part-2"
