@@ -1,12 +1,6 @@
 # Notes
 
 ## Open questions about the spec
-- **Is the folder one stream, or parallel partitions?** It's read as one stream, in order of name, so a watermark in one file also covers the files after it. That suits files that roll over. If partitions each write their own watermarks, a key that's early in a later partition would pass.
-- **Which side of its watermark does a key belong on?** After it, as the spec's words say: the window closes, and then its records are written. A pipeline that writes the watermark as a trailer will see every key reported as early.
-- **Does a later window's watermark close the earlier ones?** No. Window names have no order, so each window needs its own record. Where that never comes, the window's printed keys are early.
-- **What do the commit log and a watermark record look like?** The spec doesn't say. A commit is a line `KEY WINDOW`, and a watermark record is a line `WATERMARK WINDOW`.
-- **Is a longer run of hex digits ever an uncommitted key?** No, so that digests aren't listed. But then an uncommitted key that touches a hex digit, as in `idKEY`, `id%3DKEY` or two keys with nothing between them, isn't reported, and the audit can pass. Nor is one in a line `WATERMARK KEY`. A committed key is found in all of those. The alternative is to list every longer run that committed keys don't account for, and so every SHA-1 and SHA-256 digest.
-- **How are the files' names ordered?** Each run of decimal digits goes by its value. That's wrong for names that count in hex, for ULIDs and for fractions: `0000000A` is read before `00000009`, and `t-1.5` before `t-1.25`. With those, an early key can pass and a clean one can be called early. The alternative is byte order, which puts `part-10` before `part-9`, or an option to choose.
 - **Should a file that isn't text be refused?** Only the common compressed formats, UTF-16 and UTF-32 are. Any other, such as Parquet, Avro, Snappy or raw deflate, is searched as bytes, so a duplicate inside it can pass. The alternative is to refuse any file with a zero byte, which would also refuse checksum files and logs that a crash left zeros in.
 
 ## Rules that must always hold
@@ -18,8 +12,12 @@
 6. The audit passes only if every output file was read and nothing was wrong.
 
 ## Other rules that a user would notice
+- The folder is one stream, read in order of name, so a watermark also covers the files after its own.
+- Numbers in file names are decimal, and each run of digits goes by its value. So `0000000A` is read before `00000009`, and `t-1.5` before `t-1.25`.
+- A commit is a line `KEY WINDOW`, and a watermark record is a line `WATERMARK WINDOW`.
+- A key belongs after its own window's watermark. A later window's watermark doesn't close an earlier window, so where a window's own never comes, its printed keys are early.
 - A committed key occurs wherever its 32 digits do, even inside a longer run of hex digits or overlapping another key. It can't span two lines or two files. A line ends at LF or CR LF, and not at a CR alone.
-- An uncommitted key is a run of exactly 32 hex digits. So an MD5 digest is listed, while a SHA-256 digest, a key that touches another hex digit, and the window's name in a watermark record aren't.
+- An uncommitted key is a run of exactly 32 hex digits, and a longer run is never listed. So an MD5 digest is listed, while a SHA-256 digest, a key that touches another hex digit, and the window's name in a watermark record aren't.
 - A window closes at the end of its first watermark record, so a committed key that's in the window's own name is early. Repeats, and watermarks of windows with no commits, are fine. Window names and the word `WATERMARK` are case-sensitive.
 - In the commit log, blank lines and repeats of a commit are ignored. A malformed line, or a key that's committed to two windows, stops the audit with exit code 2.
 - An empty commit log is valid, and passes if the output has no keys.

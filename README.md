@@ -17,9 +17,9 @@ It exits with 0 if all is well, 1 if it found something wrong, and 2 if the audi
 
 ## The input
 - **The commit log** has a line `KEY WINDOW` for each key. A key is 32 hex digits, in either case, and a window is any one word.
-- **The output files** are free text. They're read as one stream, in order of name, with subfolders included and `part-9` before `part-10`. Numbers in names are taken as decimal, so names that count in hex are read out of order. Keys can't be seen in compressed files, UTF-16 or UTF-32, so a file that's recognized as one of those is refused. Unpack or convert any others too, such as Parquet or Snappy, which would seem to have no keys.
-- **An uncommitted key** is only seen if no other hex digit touches it, so `id=KEY` will do, but `idKEY` won't.
-- **A watermark record** is a line `WATERMARK WINDOW`, with nothing else on it. The window's keys belong after it.
+- **The output files** are free text. They're read as one stream, in order of name, with subfolders included and `part-9` before `part-10`. So a watermark also covers the files after its own, and if parallel partitions each write their own watermarks, a key that's early in a later one can pass. Numbers in names are taken as decimal, so names that count in hex, ULIDs and fractions can be read out of order. Keys can't be seen in compressed files, UTF-16 or UTF-32, so a file that's recognized as one of those is refused. Unpack or convert any others too, such as Parquet or Snappy, which would seem to have no keys.
+- **An uncommitted key** is only seen if no other hex digit touches it, so `id=KEY` will do, but `idKEY` and `id%3DKEY` won't, and the audit can pass with those.
+- **A watermark record** is a line `WATERMARK WINDOW`, with nothing else on it. The window's keys belong after it, so a pipeline that writes it as a trailer has every key called early. Each window needs its own, since a later window's doesn't close it.
 
 The commit log and the output files have to stay as they are until the audit ends.
 
