@@ -178,6 +178,64 @@ test "a replay in UTF-8 is found, however its file starts" (text: Text) with sce
   })
 }
 
+fn refused_as_packed(name: Str) -> CommandResult {
+  refused("the output {name} looks compressed or binary, so unpack it or convert it to text first")
+}
+
+table Packed | path: Str        | contents: Str {
+  avro       | "part-2.avro"    | "Obj\u{1}\u{4}\u{16}avro.schema\u{10}\"string\"\u{14}avro.codec\u{e}deflate\0"
+  parquet    | "day=2/part-2"   | "PAR1\u{15}\0\u{15}\u{14}\u{15}\u{18},\u{15}\u{2}\u{15}\0PAR1"
+  orc        | "000000_0"       | "ORC\n\u{6}\u{12}\u{4}\u{8}\u{1}P\0ORC\u{17}"
+  snappy     | "part-2.snappy"  | "\0\0\u{1}$\0\0\u{1}\u{6}"
+  empty      | "part-2.DEFLATE" | ""
+}
+
+test "a packed file gives no verdict, beside correct ones or alone" with scenarios {
+  file = each(Packed.all)
+  with_tool(() => {
+    write_file("out/{file.path}", file.contents)
+    expect run_command("log out") == refused_as_packed(file.path)
+
+    scenarios.remove_file("out/part-1")
+    scenarios.remove_file("out/part-2")
+    expect run_command("log out") == refused_as_packed(file.path)
+  })
+}
+
+test "text that merely begins as Parquet, Avro or ORC does is audited" with scenarios {
+  c = "c".repeat(32)
+  with_tool(() => {
+    write_file("log", "{a} w1\n{b} w1\n{c} w1\n")
+    write_file("out/part-1", "WATERMARK w1\n")
+    write_file("out/part-2", "PAR1\tid={a}\n")
+    write_file("out/part-3", "ORC\r\nid={b}\r\n")
+    write_file("out/part-4", "Object 1\u{1}{c}\n")
+    write_file("out/part-5", "ORCHARD {a}\n")
+    expect run_command("log out") == CommandResult {
+      exit_code: 1,
+      stdout: "duplicated {a} window w1, at part-2:1:9 and part-5:1:9\n"
+        + "FAIL: 3 committed (2 clean, 1 duplicated, 0 missing, 0 early), 0 uncommitted, 5 files read\n",
+    }
+  })
+}
+
+test "checksums, zeros and a folder that's named as compressed are audited" with scenarios {
+  with_tool(() => {
+    write_file("out/.part-1.snappy.crc", "crc\0\0\0\u{2}\0\u{12}4Vx")
+    write_file("out/_SUCCESS", "")
+    write_file("out/part-2", "\0".repeat(12))
+    write_file("out/unpacked.snappy/part-1", "id={b}\n")
+    expect run_command("log out") == passed(5)
+  })
+}
+
+test "a commit log inside the folder is skipped, even if it's named as compressed" with scenarios {
+  with_tool(() => {
+    write_file("out/commits.br", "{a} w1\n{b} w2\n")
+    expect run_command("out/commits.br out") == passed(2)
+  })
+}
+
 test "a failed read isn't taken for the end of a file"
     with Fs, Disk, FileInfo, FileControl = FakeDisk.new() {
   Fs.files["out/part-1"] = copy a.bytes
