@@ -470,6 +470,66 @@ test "the whole report and the exit code match a plain model" (
   expect_audit(log, files, model.audit(commits, files))
 }
 
+// What comes between a drawn file's number and the ending of its name.
+table SampleStem  | text: Str {
+  plain           | "-part"
+  hidden          | "/.part"
+  ending_alone    | "/"
+  nested          | "/day=2/hour=3/part"
+  in_named_folder | ".snappy/part"
+}
+
+table SampleEnding | text: Str {
+  text_file        | ".txt"
+  avro             | ".avro"
+  checksum         | ".snappy.crc"
+  no_dot           | "-br"
+  longer           | ".lzo2"
+  snappy           | ".snappy"
+  deflate          | ".DEFLATE"
+  brotli           | ".br"
+  lzo              | ".Lzo"
+}
+
+table SampleStart | hex: Str {
+  plain           | "6964"
+  checksum        | "637263"
+  parquet         | "50415231"
+  avro            | "4f626a"
+  orc             | "4f5243"
+  lowercase_orc   | "6f7263"
+  indented_orc    | "204f5243"
+  snappy          | "ff060000734e61507059"
+  part_of_snappy  | "ff060000734e615070"
+}
+
+type SampleByte = u8 where it <= '!'
+type SampleBytes = List<SampleByte> where it.size <= 6
+data SampleFile { stem: SampleStem, ending: SampleEnding, start: SampleStart, bytes: SampleBytes }
+type SampleFiles = List<SampleFile> where 1 <= it.size <= 3
+
+test "a folder is refused if any of its files is packed, and is audited otherwise" (
+  samples: SampleFiles,
+) with scenarios {
+  scenarios.run(main, autostart: false, () => {
+    write_file("log", "{a} w1\n")
+    var files = List<model.OutputFile>(), packed = List<Text>()
+    for number, sample in samples {
+      name = "{number}{sample.stem.text}{sample.ending.text}"
+      start = codec.from_hex(sample.start.hex) else panic("the samples are hex")
+      contents = concat([start, sample.bytes.map(byte => u8(byte)), "\nWATERMARK w1\nid={a}\n"])
+      write_file("out/{name}", contents)
+      files.push(model.OutputFile { name, text: contents.utf8_lossy() })
+      if model.is_packed(name, contents) { packed.push(name) }
+    }
+
+    expect run_command("log out") == match packed.first() {
+      some(name) => refused_as_packed(name)
+      none => model.audit([model.Commit { key: a, window: "w1" }], files)
+    }
+  })
+}
+
 type Fault = no_fault | lost | repeated | moved_up
 type Seeds = List<u64> where it.size <= 4
 type Windows = List<Seeds> where it.size <= 12

@@ -1,5 +1,6 @@
 // A slow, plain audit for the tests to compare the command with. It follows the words of SPEC.md
 // and NOTES.md, tries every position, and calls none of the program's code.
+import codec
 import server/scenarios { CommandResult }
 
 pub data Commit { key: Text, window: Text }
@@ -35,6 +36,22 @@ pub fn audit(commits: [Commit], files: [OutputFile]) -> CommandResult {
     stdout: "{findings}{verdict}: {commits.size} committed ({counts.join(", ")}), "
       + "{uncommitted.size} uncommitted, {files.size} {noun} read\n",
   }
+}
+
+// Whether the file is Parquet, Avro, ORC or framed Snappy, or is named as compressed. A folder that
+// has one gets no audit. `path` is below the folder.
+pub fn is_packed(path: Str, contents: [u8]) -> Bool {
+  if ["PAR1", "Obj", "ORC"].any(letters => contents.starts_with(letters)) {
+    for at, byte in contents {
+      if at < 8 and byte < 0x20 and not "\t\n\r".has(byte) { return true }
+    }
+  }
+
+  if codec.hex(contents).starts_with("ff060000{codec.hex("sNaPpY")}") { return true }
+
+  own_name = path.split('/').last() else panic("a path has a last part")
+  own_name.cut_last('.') is (_, some(extension))
+    and extension.upper_ascii() is "SNAPPY" | "DEFLATE" | "BR" | "LZO"
 }
 
 fn lines_of(files: [OutputFile]) -> List<Line> {
