@@ -1,7 +1,7 @@
 # Notes
 
 ## Open questions about the spec
-- **Should a file that isn't text be refused?** Only the common compressed formats, UTF-16 and UTF-32 are. Any other, such as Parquet, Avro, Snappy or raw deflate, is searched as bytes, so a duplicate inside it can pass. The alternative is to refuse any file with a zero byte, which would also refuse checksum files and logs that a crash left zeros in.
+None.
 
 ## Rules that must always hold
 1. Every committed key lands in exactly one group: clean, duplicated, missing or early. A key that's both duplicated and early is duplicated.
@@ -10,6 +10,7 @@
 4. Parsing a key's hex text and printing it back gives the same text, in lowercase.
 5. No key is counted both as committed and as uncommitted.
 6. The audit passes only if every output file was read and nothing was wrong.
+7. A folder with a file of a refused kind, as README.md lists them, never gets a verdict, wherever that file is in it. No other file is refused for its format or its name.
 
 ## Other rules that a user would notice
 - The folder is one stream, read in order of name, so a watermark also covers the files after its own.
@@ -23,6 +24,7 @@
 - An empty commit log is valid, and passes if the output has no keys.
 - Hidden files are read too. If the commit log is inside the folder, it's skipped.
 - An entry that isn't a regular file or a folder, such as a link, stops the audit with exit code 2. So does a file that can't be read.
-- So does a file whose first bytes show that it's gzip, zstd, lz4, xz, bzip2, zip, UTF-16 or UTF-32. The last two are known by a byte-order mark, or by starting with two ASCII characters. Any other file is searched as bytes.
+- UTF-16 and UTF-32 are known by a byte-order mark, or by starting with two ASCII characters.
+- If a folder has several files of a refused kind, only the first in reading order is named.
 - An output file that's changed, added, removed or renamed during the audit stops it with exit code 2, and so does a change to the commit log, unless that's a pipe. A change is seen by the file's size, modification time and status-change time, so a `chmod` or a new hard link counts too.
 - Findings are listed as duplicated, missing and early, each in the commit log's order, and then uncommitted, in the order found. Each gives the key's first two places and counts the others. Columns count bytes, and a byte-order mark at the start of a file is ignored.

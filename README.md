@@ -17,13 +17,21 @@ It exits with 0 if all is well, 1 if it found something wrong, and 2 if the audi
 
 ## The input
 - **The commit log** has a line `KEY WINDOW` for each key. A key is 32 hex digits, in either case, and a window is any one word.
-- **The output files** are free text. They're read as one stream, in order of name, with subfolders included and `part-9` before `part-10`. So a watermark also covers the files after its own, and if parallel partitions each write their own watermarks, a key that's early in a later one can pass. Numbers in names are taken as decimal, so names that count in hex, ULIDs and fractions can be read out of order. Keys can't be seen in compressed files, UTF-16 or UTF-32, so a file that's recognized as one of those is refused. Unpack or convert any others too, such as Parquet or Snappy, which would seem to have no keys.
+- **The output files** are free text. They're read as one stream, in order of name, with subfolders included and `part-9` before `part-10`. So a watermark also covers the files after its own, and if parallel partitions each write their own watermarks, a key that's early in a later one can pass. Numbers in names are taken as decimal, so names that count in hex, ULIDs and fractions can be read out of order.
 - **An uncommitted key** is only seen if no other hex digit touches it, so `id=KEY` will do, but `idKEY` and `id%3DKEY` won't, and the audit can pass with those.
 - **A watermark record** is a line `WATERMARK WINDOW`, with nothing else on it. The window's keys belong after it, so a pipeline that writes it as a trailer has every key called early. Each window needs its own, since a later window's doesn't close it.
 
 The commit log and the output files have to stay as they are until the audit ends.
 
 It's meant for thousands of keys, and takes about 3 KB of memory for each. With 10,000 keys, it read 1 GB in 4 seconds. A million keys took 3 GB, and three million were refused.
+
+## Files that are refused
+Keys can't be seen in a compressed or binary file. So if any output file is one of these, the audit names it, prints no report and exits with 2. Unpack it, or convert it to text.
+- It begins as gzip, zstd, lz4, xz, bzip2, zip, framed Snappy, UTF-16 or UTF-32 does.
+- It begins with `PAR1`, `Obj` or `ORC`, as Parquet, Avro and ORC do, and one of its first eight bytes is below 20 hex and isn't a tab, LF or CR. Text that merely begins with those letters is audited.
+- Its own name ends in `.snappy`, `.deflate`, `.br` or `.lzo`, in upper or lower case, whatever is in it. A folder's name doesn't count, and a commit log inside the folder is skipped.
+
+Any other file is searched as bytes, including checksum files and logs that a crash left zeros in. **A format outside this list can hide a key,** so a replay in one can pass. An example is zlib data in a file named `part-2.zz`.
 
 ## What's proved, and what's tested
 These are proved, for any lines of output. `src/text_rules.stet` has their exact terms.
@@ -44,7 +52,7 @@ The proofs rely on Stet's own proofs of its libraries. They say nothing of a run
 These are only tested:
 - Splitting the commit log and the files into lines, and handing on each line. The proofs begin at those lines.
 - Listing the subfolders, recognizing the commit log among the files, refusing links, and the order of the files.
-- Recognizing a compressed file, UTF-16 or UTF-32.
+- Recognizing a file of a refused kind, by its first bytes or its name.
 - Noticing that the commit log, a file or the folder changed during the audit. The tests make a change before each of the command's file operations. One that keeps a file's size and both its modification and status-change times isn't noticed, as can happen within a tick of the disk's clock or through a memory mapping.
 - The rest of a finding's line: its window, its places and its count of copies.
 - That valid input gets a verdict at all, and isn't refused as having too many keys.

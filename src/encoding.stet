@@ -1,14 +1,18 @@
-// Recognizes, by its first bytes, an output file whose keys a search of its bytes wouldn't find.
+// Recognizes, by its first bytes or its name, an output file whose keys a search wouldn't find.
 import io
 
 pub table Encoding | message: LogLine {
   compressed       | "is compressed, so unpack it first"
   wide             | "is in UTF-16 or UTF-32, so convert it to UTF-8 first"
+  packed           | "looks compressed or binary, so unpack it or convert it to text first"
 }
 
 pub data Unsearchable { name: Text, encoding: Encoding }
 
 const longest_signature = 10
+
+// Files in these formats may have no signature.
+const compressed_endings: List<Text> = [".snappy", ".deflate", ".br", ".lzo"]
 
 // Such a file would seem to have no keys, and so could hide a duplicate.
 pub fn check_searchable(file: io.File, name: Str) {
@@ -16,6 +20,9 @@ pub fn check_searchable(file: io.File, name: Str) {
   size = file.read_at(0, edit start)
   if is_compressed(start[..size]) { fail Unsearchable { name, encoding: :compressed } }
   if is_wide(start[..size]) { fail Unsearchable { name, encoding: :wide } }
+  if has_packed_signature(start[..size]) or has_compressed_ending(name) {
+    fail Unsearchable { name, encoding: :packed }
+  }
 }
 
 fn is_compressed(start: [u8]) -> Bool {
@@ -45,3 +52,18 @@ fn is_wide(start: [u8]) -> Bool {
 }
 
 fn are_ascii_text(a: u8, b: u8) -> Bool { [a, b].all(byte => byte is ' '..='~' or byte.is_space()) }
+
+// Text can begin with the letters of Parquet, Avro or ORC, so it takes a control byte to tell.
+fn has_packed_signature(start: [u8]) -> Bool {
+  match start {
+    ['P', 'A', 'R', '1', ..] | ['O', 'b', 'j', ..] | ['O', 'R', 'C', ..] =>
+      start.first_items(8).any(byte => byte < 0x20 and byte is not '\t' | '\n' | '\r')
+    [0xff, 6, 0, 0, 's', 'N', 'a', 'P', 'p', 'Y', ..] => true  // framed Snappy
+    else => false
+  }
+}
+
+fn has_compressed_ending(name: Str) -> Bool {
+  lower = name.lower_ascii()
+  compressed_endings.any(ending => lower.ends_with(ending))
+}

@@ -178,8 +178,10 @@ test "a replay in UTF-8 is found, however its file starts" (text: Text) with sce
   })
 }
 
+// A message quotes a name that isn't one plain word, as one with = isn't.
 fn refused_as_packed(name: Str) -> CommandResult {
-  refused("the output {name} looks compressed or binary, so unpack it or convert it to text first")
+  shown: Text = if name.has('=') { "\"{name}\"" } else { name }
+  refused("the output {shown} looks compressed or binary, so unpack it or convert it to text first")
 }
 
 table Packed | path: Str        | contents: Str {

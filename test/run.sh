@@ -44,6 +44,13 @@ expect_exit 2 "$PROGRAM" log outputs
 expect_text stderr "part-2.gz is compressed"
 rm outputs/part-2.gz
 
+# An ending is recognized even in a name that isn't UTF-8.
+if echo 2> /dev/null > "$odd_name.br"; then
+  expect_exit 2 "$PROGRAM" log outputs
+  expect_text stderr "unpack it or convert it to text"
+  rm "$odd_name.br"
+fi
+
 ln -s part-1 outputs/latest
 expect_exit 2 "$PROGRAM" log outputs
 expect_text stderr "latest isn't a regular file"
