@@ -43,7 +43,7 @@ These are proved, for any lines of output. `src/text_rules.stet` has their exact
 These are proved of the rest of the command:
 - A line of the commit log adds the commit that it spells, and no other. It's refused only if it's malformed or gives a key a second window, and a refusal stops the audit.
 - Parsing a key's hex text and printing it back gives the same text in lowercase.
-- There's a verdict only if every file that the folder's listing gave, apart from the commit log, was opened, and no read failed.
+- There's a verdict only if every file that the folder's listing gave, apart from the commit log, was opened and passed the check for refused kinds, and no read failed. What that check recognizes is only tested.
 - The report has one line for each key that's wrong, which begins with its group and the key, and then a summary with the verdict, the number of keys in each group and the number of files. No name can add a line.
 - That report is all that a finished audit prints to standard output. The exit code is then 0 for a pass and 1 otherwise, and it's 2 if the audit was refused.
 

@@ -69,7 +69,17 @@ fn scan_files(log: CommitLog, files: [io.WalkEntry]) -> Audit {
     io.File.each_line never failed and io.File.fail_if_changed never failed
   }
 
-  // None is in an encoding that's known to hide its keys.
+  // None is in an encoding that's known to hide its keys. Each is checked under its own name.
+  claim if succeeds {
+    every entry in files {
+      any io.open(path) returned opened {
+        path == entry.path and any encoding.check_searchable(file, name) returned _ {
+          identical(file, opened) and name == entry.name
+        }
+      }
+    }
+  }
+
   claim if succeeds {
     encoding.check_searchable.calls.size == files.size and encoding.check_searchable never failed
   }
