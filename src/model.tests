@@ -54,6 +54,36 @@ pub fn is_packed(path: Str, contents: [u8]) -> Bool {
     and extension.upper_ascii() is "SNAPPY" | "DEFLATE" | "BR" | "LZO"
 }
 
+pub fn is_form(form: Str) -> Bool {
+  form.split_text(`{name}`) is [before, after]
+    and not after.has('*')
+    and "{before}{after}".replace("*", "") != ""
+}
+
+// `at` is where the name starts in the text that it was picked out of.
+pub data Name { at: Int, text: Text }
+
+pub fn name_in(form: Str, text: Str) -> Name? {
+  [before, after] = form.split_text(`{name}`) else panic("the form is valid")
+  var at = 0
+  for piece in before.split('*') {
+    while not text.bytes[at..].starts_with(piece) {
+      if at == text.size { return none }
+      at += 1
+    }
+
+    at += piece.size
+  }
+
+  var name = text[at..]
+  if after != "" {
+    (first, some(_)) = name.cut_text(after) else return none
+    name = first
+  }
+
+  if name.words().list() == [name] { Name { at, text: name } } else { none }
+}
+
 fn lines_of(files: [OutputFile]) -> List<Line> {
   var lines = List<Line>(), offset = 0
   for file in files {
