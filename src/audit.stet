@@ -2,6 +2,7 @@
 part proofs/audit
 
 import ./commit_log { CommitLog }
+import ./forms { Form }
 import ./keys { Key }
 import ./ledger { Ledger }
 import ./scanner { Scanner }
@@ -12,7 +13,7 @@ import ./text_rules {
 }
 
 pub type Audit {
-  scanner: Scanner,
+  pub readonly scanner: Scanner,
   pub readonly ledger: Ledger,
   pub readonly files_read: Size = 0,
   pub readonly line_number: Size = 0,  // How many lines of the current file have been added.
@@ -21,11 +22,12 @@ pub type Audit {
   claim @scanner.serves(@ledger)
   claim are_in_order(@lines, @files_read, @line_number)
   claim every window: Text {
-    @ledger.watermarks.has(window) == is_closed(window, @lines, @lines.size)
+    @ledger.watermarks.has(window) == is_closed(window, @scanner.form, @lines, @lines.size)
   }
-  claim has_every_sighting(@ledger, @lines)
+  claim has_every_sighting(@ledger, @scanner.form, @lines)
 
-pub fn Audit.new(log: CommitLog) -> Audit {
+pub fn Audit.new(log: CommitLog, watermark_form: Form?) -> Audit {
+  claim if succeeds { identical(result.scanner.form, watermark_form) }
   claim if succeeds {
     result.lines.is_empty() and result.files_read == 0 and result.line_number == 0
   }
@@ -34,18 +36,19 @@ pub fn Audit.new(log: CommitLog) -> Audit {
     every key: Key { result.ledger.window_of(key) == log.window_of.get(key) }
   }
 
-  Audit { scanner: Scanner.new(log), ledger: Ledger.new(log) }
+  Audit { scanner: Scanner.new(log, watermark_form), ledger: Ledger.new(log) }
 }
 
 pub fn Audit.add_line(edit self, text: [u8]) {
   claim @files_read == old @files_read and @line_number == old @line_number + 1
   claim @lines == old @lines + [Line { file: @files_read, number: @line_number, text }]
   claim every key: Key { @ledger.window_of(key) == (old @ledger).window_of(key) }
+  claim identical(@scanner, old @scanner)
 
   @line_number += 1
   @scanner.scan_line(text, Place { file: @files_read, line: @line_number, column: 1 }, edit @ledger)
   @lines = proof_only(@lines + [Line { file: @files_read, number: @line_number, text }])
-  proof one_more_line(old @ledger, @ledger, old @lines, Line {
+  proof one_more_line(old @ledger, @ledger, @scanner.form, old @lines, Line {
     file: @files_read,
     number: @line_number,
     text,
@@ -54,7 +57,9 @@ pub fn Audit.add_line(edit self, text: [u8]) {
 
 pub fn Audit.end_file(edit self) {
   claim @files_read == old @files_read + 1 and @line_number == 0
-  claim @lines == old @lines and identical(@ledger, old @ledger)
+  claim @lines == old @lines
+    and identical(@ledger, old @ledger)
+    and identical(@scanner, old @scanner)
 
   @files_read += 1
   @line_number = 0
@@ -66,7 +71,7 @@ pub proof fn group_follows_the_text(audit: Audit, key: Key) {
     commit.tally.group()
       == if is_printed_twice(key, audit.lines) {
         :duplicated
-      } else if is_printed_early(key, commit.window, audit.lines) {
+      } else if is_printed_early(key, commit.window, audit.scanner.form, audit.lines) {
         :early
       } else if is_printed(key, audit.lines) {
         :clean
@@ -82,11 +87,13 @@ pub proof fn group_follows_the_text(audit: Audit, key: Key) {
 
 pub proof fn uncommitted_follows_the_text(audit: Audit, key: Key) {
   claim audit.ledger.uncommitted.has(key)
-    == (not audit.ledger.committed.has(key) and is_printed_alone(key, audit.lines))
+    == (not audit.ledger.committed.has(key)
+      and is_printed_alone(key, audit.scanner.form, audit.lines))
 
   prove every i, line in audit.lines {
     every at in 0..line.text.size {
-      if not audit.ledger.committed.has(key) and occurs_at(key, false, line.text, at) {
+      if not audit.ledger.committed.has(key)
+          and occurs_at(key, false, audit.scanner.form, line.text, at) {
         audit.ledger.uncommitted.has(key)
       }
     }
@@ -102,11 +109,11 @@ pub proof fn uncommitted_follows_the_text(audit: Audit, key: Key) {
 // The audit passes exactly when the pipeline kept its promise.
 pub proof fn verdict_follows_the_text(audit: Audit) {
   claim audit.ledger.passes() == every key: Key {
-    is_as_promised(key, audit.ledger.window_of(key), audit.lines)
+    is_as_promised(key, audit.ledger.window_of(key), audit.scanner.form, audit.lines)
   }
 
   prove every key: Key {
-    is_as_promised(key, audit.ledger.window_of(key), audit.lines)
+    is_as_promised(key, audit.ledger.window_of(key), audit.scanner.form, audit.lines)
       == (not audit.ledger.uncommitted.has(key)
         and if audit.ledger.committed.get(key) is some(commit) { commit.tally.group() is :clean })
   } by {

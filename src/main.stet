@@ -1,10 +1,12 @@
-// audit-once COMMIT_LOG OUTPUT_FOLDER
+// audit-once [--watermark FORM] COMMIT_LOG OUTPUT_FOLDER
 import cli
 import io
+import system
 import ./audit { Audit }
 import ./commit_log { CommitLog }
 import ./encoding
 import ./file_version
+import ./forms { Form }
 import ./key_search
 import ./keys { Key }
 import ./outputs
@@ -19,12 +21,28 @@ const exit_no_verdict: u8 = 2
 // The commit log has a line "KEY WINDOW" for each key, which is 32 hex digits. In the output files,
 // a line "WATERMARK WINDOW" closes a window. Exits with 0 if all is well, 1 if a key is duplicated,
 // missing, early or uncommitted, and 2 if the audit couldn't be done.
+//
+// A FORM, such as '"type":"watermark"*"window":"{name}"', picks a one-word name out of some text.
+// It has {name} once, and other text to look for. Before {name}, a * skips to the first place where
+// the next piece is. The name ends where what follows {name} is first found, or else, if nothing
+// follows, with the text. Case matters, and there are no escapes.
 data Options {
   commit_log: cli.File,     // the committed keys and their windows
   output_folder: cli.File,  // the files that the pipeline wrote
+  watermark: cli.AnyText?,  // any line that matches closes the named window, in place of WATERMARK
+}
+  where watermark is none or form_of(watermark) is not none,
+    "--watermark needs \{name} exactly once, no * after it, and something besides \{name} and *"
+
+Options is cli.Cli {
+  commit_log as "COMMIT_LOG", output_folder as "OUTPUT_FOLDER", watermark as "--watermark FORM"
 }
 
-Options is cli.Cli { commit_log as "COMMIT_LOG", output_folder as "OUTPUT_FOLDER" }
+// An AnyText may begin with a dash, as a form may.
+fn form_of(option: cli.AnyText?) -> Form? {
+  given = try option
+  forms.parse(system.raw_name_bytes(given.text()))
+}
 
 data BadCommit { line: Int, problem: commit_log.Problem }
 data CommitLogChanged {}
@@ -48,7 +66,8 @@ fn read_commit_log(path: Path) -> CommitLog {
   log
 }
 
-fn scan_files(log: CommitLog, files: [io.WalkEntry]) -> Audit {
+fn scan_files(log: CommitLog, files: [io.WalkEntry], watermark: Form?) -> Audit {
+  claim if succeeds { identical(result.scanner.form, watermark) }
   claim if succeeds {
     every key: Key { result.ledger.window_of(key) == log.window_of.get(key) }
   }
@@ -84,7 +103,7 @@ fn scan_files(log: CommitLog, files: [io.WalkEntry]) -> Audit {
     encoding.check_searchable.calls.size == files.size and encoding.check_searchable never failed
   }
 
-  var progress = Audit.new(log)
+  var progress = Audit.new(log, watermark)
   for entry in files {
     file = io.open(entry.path)
     encoding.check_searchable(file, entry.name)
@@ -96,7 +115,7 @@ fn scan_files(log: CommitLog, files: [io.WalkEntry]) -> Audit {
 }
 
 // Prints the report, and returns whether the audit passed.
-fn run_audit(log_path: Path, folder: Path) -> Bool {
+fn run_audit(log_path: Path, folder: Path, watermark: Form?) -> Bool {
   // All that's printed is the report of the scan, and the result is that scan's verdict.
   claim if succeeds {
     any scan_files returned scan {
@@ -107,14 +126,15 @@ fn run_audit(log_path: Path, folder: Path) -> Bool {
   }
 
   // The scan is of this commit log and of all this folder's files, which are checked afterward.
-  claim before scan_files(log, files) {
+  claim before scan_files(log, files, _) {
     (any read_commit_log(path) returned commits { path == log_path and identical(commits, log) })
       and any outputs.list(path, _) returned listed { path == folder and identical(listed, files) }
   }
 
+  claim before scan_files(_, _, form) { identical(form, watermark) }
   claim before scan_files { outputs.versions_of returned _ }
   claim before outputs.check_unchanged(path, _, expected) {
-    path == folder and any scan_files(_, files) returned _ {
+    path == folder and any scan_files(_, files, _) returned _ {
       any outputs.versions_of(listed) returned versions {
         identical(files, listed) and identical(versions, expected)
       }
@@ -127,7 +147,7 @@ fn run_audit(log_path: Path, folder: Path) -> Bool {
   log = read_commit_log(log_path)
   files = outputs.list(folder, log_path)
   versions = outputs.versions_of(files)
-  found = scan_files(log, files).ledger
+  found = scan_files(log, files, watermark).ledger
   if file_version.of(log_path) != log_version { fail CommitLogChanged {} }
   outputs.check_unchanged(folder, log_path, versions)
   io.write_stdout(report.render(found, files.map(file => file.name)))
@@ -142,17 +162,23 @@ fn main() -> u8 {
   claim if run_audit failed _ { result == 2 }
   claim never uses Stdout except [run_audit, cli.read, cli.report]
 
-  // A valid command line always leads to one audit, of the paths that it gives.
+  // A valid command line always leads to one audit, of the paths and forms that it gives.
   claim cli.read<Options> called
   claim if cli.read<Options> returned _ { run_audit.calls.size == 1 }
-  claim before run_audit(log_path, folder) {
+  claim before run_audit(log_path, folder, watermark) {
     any cli.read<Options> returned options {
-      log_path == options.commit_log.path() and folder == options.output_folder.path()
+      log_path == options.commit_log.path()
+        and folder == options.output_folder.path()
+        and identical(watermark, form_of(options.watermark))
     }
   }
 
-  options = cli.read<Options>("audit-once") catch e { return cli.report(e) }
-  passed = run_audit(options.commit_log.path(), options.output_folder.path()) catch e {
+  options = cli.read<Options>("audit-once", reject_repeats: true) catch e { return cli.report(e) }
+  passed = run_audit(
+    options.commit_log.path(),
+    options.output_folder.path(),
+    form_of(options.watermark),
+  ) catch e {
     message: LogLine = match e {
       io.Error(error) => "{error}"
       BadCommit(bad) => "line {bad.line} of the commit log: {bad.problem.message}"

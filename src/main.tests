@@ -2,6 +2,7 @@
 import codec
 import file_details
 import printf
+import shlex
 import sim
 import system { FakeDisk }
 import server/scenarios { CommandResult, run_command, start_command, write_file }
@@ -246,7 +247,7 @@ test "a failed read isn't taken for the end of a file"
   // The first read is of the file's encoding, and the second is of its lines.
   if each(false, true) { Disk.read_at_yielding.answer_next(:ok(0)) }
   Disk.read_at_yielding.answer_next(:failed(:denied))
-  expect scan_files(CommitLog.new(), files) fails io.Error { reason: :denied, .. }
+  expect scan_files(CommitLog.new(), files, none) fails io.Error { reason: :denied, .. }
 }
 
 // Audits once for each of the command's file operations, with `change` made just before that one.
@@ -421,6 +422,16 @@ table Filler     | text: Str {
   open_watermark | "\nWATERMARK "
 }
 
+// Each finds a window in some of the drawn lines. The last two can cut a key in two.
+table SampleWatermarkForm | text: Str {
+  to_the_end              | `WATERMARK {name}`
+  spaced                  | ` {name} `
+  with_stars              | `*W*K {name}`
+  first_word              | `{name} `
+  after_digits            | `01{name}`
+  before_digits           | ` {name}e0`
+}
+
 // Generated outputs join these with nothing between them, so keys touch, overlap and form by
 // accident.
 type Piece =
@@ -441,17 +452,25 @@ fn Piece.text(self) -> Text {
 }
 
 // Runs the command on a machine that has only these files.
-fn expect_audit(log: Str, files: [model.OutputFile], expected: CommandResult) {
+fn expect_audit(
+  log: Str,
+  files: [model.OutputFile],
+  expected: CommandResult,
+  options: model.Options = model.Options {},
+) {
+  var arguments: List<Text> = ["log", "out"]
+  if options.watermark is some(form) { arguments.extend(["--watermark", form]) }
   scenarios.run(main, autostart: false, files: [("log", log.bytes)], () => {
     scenarios.main_host().edit_disk((edit disk) => { disk.folders["out"] = true })
     for file in files { write_file("out/{file.name}", file.text) }
-    expect run_command("log out") == expected
+    expect run_command(shlex.join(arguments)) == expected
   })
 }
 
 test "the whole report and the exit code match a plain model" (
   log_lines: List<(SampleKey, SampleWindow)>,
   contents: List<(SampleName, List<Piece>)>,
+  watermark: SampleWatermarkForm?,
 ) with scenarios {
   // A key that comes again repeats its first commit, in uppercase.
   var log = "", commits = List<model.Commit>()
@@ -469,7 +488,9 @@ test "the whole report and the exit code match a plain model" (
     model.OutputFile { name: name.text, text: pieces.map(piece => piece.text()).join("") }
   })
 
-  expect_audit(log, files, model.audit(commits, files))
+  // Each folder is audited with and without the option.
+  options = model.Options { watermark: if each(false, true) { watermark?.text } else { none } }
+  expect_audit(log, files, model.audit(commits, files, options), options)
 }
 
 // What comes between a drawn file's number and the ending of its name.
@@ -637,5 +658,87 @@ test "a verdict is never of a mixture of the inputs before and after a change" (
     }
 
     panic("the command has more file operations than were tried")
+  })
+}
+
+const k1 = "7c4e1a90d2b64f35b8a07e6d5c4b3a29"
+const k2 = "e5093b7ac1f8462d9b3a8c7d6e5f4012"
+const k3 = "b81d06f4937a42c5ae5f1b2c3d4e6f70"
+const k4 = "04d7f2c86e1b49a3857c9d0e1f2a3b4c"
+const k5 = "9f2b6c1d8e3a47d0b5c4a1e7f6d30982"
+const json_form = `"type":"watermark"*"window":"{name}"`
+
+fn json_watermark(window: Str) -> Text {
+  `{"type":"watermark","at":905,"window":"` + "{window}\"}\n"
+}
+
+fn output(name: Str, text: Str) -> model.OutputFile { model.OutputFile { name, text } }
+
+fn failed(lines: [Text]) -> CommandResult {
+  CommandResult { exit_code: 1, stdout: lines.join("\n") + "\n" }
+}
+
+test "with --watermark, only a line that matches the form closes a window" with scenarios {
+  near_misses = """
+    WATERMARK w1
+    \{"type":"watermark","at":905,"window":"w1
+    \{"window":"w1","type":"watermark"}
+    \{"type":"watermark","window":"","prior":\{"window":"w1"}}
+    """
+  files = [
+    output("part-1", "{near_misses}\nid={k1}\n{json_watermark("w2")}"),
+    output("part-2", "id={k2}\n"),
+  ]
+  expected = failed([
+    "early {k1} window w1, at part-1:5:4, and no watermark closes its window",
+    "FAIL: 2 committed (1 clean, 0 duplicated, 0 missing, 1 early), 0 uncommitted, 2 files read",
+  ])
+  expect_audit("{k1} w1\n{k2} w2\n", files, expected, model.Options { watermark: json_form })
+}
+
+test "keys on a watermark record count, apart from uncommitted ones in its name" with scenarios {
+  text = "{k1} closed=w1\r\nid={k2}\r\n{k3} closed=run-{k4}\r\nclosed=w2 {k5}\r\n"
+  expected = failed([
+    "early {k1} window w1, at part-1:1:1, before the watermark at part-1:1",
+    "uncommitted {k3} at part-1:3:1",
+    "uncommitted {k5} at part-1:4:11",
+    "FAIL: 2 committed (1 clean, 0 duplicated, 0 missing, 1 early), 2 uncommitted, 1 file read",
+  ])
+  options = model.Options { watermark: `closed={name}` }
+  expect_audit("{k1} w1\n{k2} w1\n", [output("part-1", text)], expected, options)
+}
+
+test "an uncommitted key is listed if even one digit is outside the window's name" with scenarios {
+  with_tool(() => {
+    write_file("log", "")
+    write_file("out/part-1", "")
+    write_file("out/part-2", "<{k1}>")
+    expect run_command(`--watermark '<{name}>' log out`).exit_code == 0
+
+    form = each(`<7{name}>`, `<{name}9>`)
+    expect run_command("--watermark '{form}' log out").stdout.lines()[0]
+      == "uncommitted {k1} at part-2:1:2"
+  })
+}
+
+test "a form can begin with a dash, and match a line that isn't UTF-8" with scenarios {
+  with_tool(() => {
+    write_file("out/part-1", concat(["--end:w1;", [u8(0xff)], "\n{a}\n--end:w2;"]))
+    expect run_command(`--watermark '--end:{name};' log out`) == passed(2)
+
+    // A window has to be UTF-8, so this isn't a watermark record.
+    write_file("out/part-3", concat(["--end:", [u8(0xff)], "{k1};"]))
+    expect run_command(`--watermark '--end:{name};' log out`).stdout.lines()[0]
+      == "uncommitted {k1} at part-3:1:8"
+  })
+}
+
+test "a bad form, or an option that's given twice, gives no verdict" with scenarios {
+  option = "--watermark"
+  value =
+    each(`'WATERMARK {name}*'`, `'*{name}'`, "''", `'part-{name}-' ` + option + ` 'task={name}/'`)
+  with_tool(() => {
+    result = run_command("{option} {value} log out")
+    expect result.exit_code == 2 and result.stdout == "" and result.stderr.contains(option)
   })
 }

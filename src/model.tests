@@ -5,17 +5,23 @@ import server/scenarios { CommandResult }
 
 pub data Commit { key: Text, window: Text }
 pub data OutputFile { name: Text, text: Text }
+pub data Options { watermark: Text? = none }
 
-// `offset` counts from the start of all the output, and `name` is `file:line`.
-data Line { offset: Int, name: Text, text: Text }
+// `offset` counts from the start of all the output, and `name` is `file:line`. `window` is the one
+// that the line closes.
+data Line { offset: Int, name: Text, text: Text, window: Name? }
 
 // `name` is `file:line:column`.
 data Position { offset: Int, name: Text }
 
 // Each key is lowercase and is committed once. The files are in the order that they have to be
 // read.
-pub fn audit(commits: [Commit], files: [OutputFile]) -> CommandResult {
-  lines = lines_of(files)
+pub fn audit(
+  commits: [Commit],
+  files: [OutputFile],
+  options: Options = Options {},
+) -> CommandResult {
+  lines = lines_of(files, options)
   var findings = "", counts = List<Text>()
   for group in ["clean", "duplicated", "missing", "early"] {
     members = commits.filter(commit => group_of(commit, lines) == group)
@@ -84,16 +90,23 @@ pub fn name_in(form: Str, text: Str) -> Name? {
   if name.words().list() == [name] { Name { at, text: name } } else { none }
 }
 
-fn lines_of(files: [OutputFile]) -> List<Line> {
+fn lines_of(files: [OutputFile], options: Options) -> List<Line> {
   var lines = List<Line>(), offset = 0
   for file in files {
-    for index, text in file.text.split('\n').list() {
-      lines.push(Line { offset, name: "{file.name}:{index + 1}", text })
+    for index, text in file.text.replace("\r\n", "\n").split('\n').list() {
+      window = window_closed_by(text, options)
+      lines.push(Line { offset, name: "{file.name}:{index + 1}", text, window })
       offset += text.size + 1
     }
   }
 
   lines
+}
+
+fn window_closed_by(line: Str, options: Options) -> Name? {
+  if options.watermark is some(form) { return name_in(form, line) }
+  ["WATERMARK", window] = line.words().list() else return none
+  Name { at: line.trim_end().size - window.size, text: window }
 }
 
 fn Line.position(self, at: Int) -> Position {
@@ -113,7 +126,7 @@ fn positions_of(key: Str, lines: [Line]) -> List<Position> {
 }
 
 fn watermark_of(window: Str, lines: [Line]) -> Line? {
-  lines.first_where(line => line.text.words().list() == ["WATERMARK", window])
+  lines.first_where(line => line.window is some(name) and name.text == window)
 }
 
 fn group_of(commit: Commit, lines: [Line]) -> Str {
@@ -151,7 +164,6 @@ fn describe(positions: [Position]) -> Text {
 fn uncommitted_in(lines: [Line], commits: [Commit]) -> Map<Text, List<Position>> {
   var found = Map<Text, List<Position>>()
   for line in lines {
-    if line.text.words().list() is ["WATERMARK", _] { continue }
     var only_hex = ""
     for c in line.text.lower_ascii().bytes {
       only_hex.push(if c is '0'..='9' | 'a'..='f' { c } else { ' ' })
@@ -159,7 +171,8 @@ fn uncommitted_in(lines: [Line], commits: [Commit]) -> Map<Text, List<Position>>
 
     var at = 0
     for run in only_hex.split(' ') {
-      if run.size == 32 and not commits.any(commit => commit.key == run) {
+      is_in_name = line.window is some(name) and name.at <= at <= name.at + name.text.size - 32
+      if run.size == 32 and not is_in_name and not commits.any(commit => commit.key == run) {
         found.get_or_insert(run, []).push(line.position(at))
       }
 

@@ -2,16 +2,18 @@
 part proofs/scanner
 
 import ./commit_log { CommitLog }
+import ./forms { Form, Span }
 import ./key_search { KeySearch }
 import ./keys { Key }
 import ./ledger { Ledger }
 import ./tally { Place, Sighting }
-import ./text_rules { is_hex_at, occurs_at, watermark_of }
+import ./text_rules { is_hex_at, is_in_window_name, occurs_at, watermark_of }
 
 const hex_digits = ascii_set("0123456789abcdefABCDEF")
 const watermark_word = "WATERMARK"
 
-pub type Scanner { search: KeySearch }
+// Without a form, a watermark record is a line `WATERMARK WINDOW`.
+pub type Scanner { search: KeySearch, pub readonly form: Form? }
 
 pub spec fn Scanner.serves(self, ledger: Ledger) -> Bool {
   every key: Key {
@@ -20,24 +22,33 @@ pub spec fn Scanner.serves(self, ledger: Ledger) -> Bool {
 }
 
 // The line has this sighting of the key, given the commits and the watermarks in the ledger.
-pub spec fn shows(line: [u8], start: Place, ledger: Ledger, key: Key, sighting: Sighting) -> Bool {
+pub spec fn shows(
+  form: Form?,
+  line: [u8],
+  start: Place,
+  ledger: Ledger,
+  key: Key,
+  sighting: Sighting,
+) -> Bool {
   sighting.place.file == start.file
     and sighting.place.line == start.line
     and occurs_at(
       key,
       ledger.window_of(key) is not none,
+      form,
       line,
       sighting.place.column - start.column,
     )
     and sighting.is_before_watermark == ledger.awaits_watermark(key)
 }
 
-pub fn Scanner.new(log: CommitLog) -> Scanner {
+pub fn Scanner.new(log: CommitLog, form: Form?) -> Scanner {
+  claim if succeeds { identical(result.form, form) }
   claim if succeeds {
     every key: Key { result.search.wanted.has(key) == log.window_of.has(key) }
   }
 
-  Scanner { search: KeySearch.new(log.window_of.keys()) }
+  Scanner { search: KeySearch.new(log.window_of.keys()), form }
 }
 
 // `start` is the place of the line's first byte. Lines have to be scanned in order.
@@ -49,33 +60,34 @@ pub fn Scanner.scan_line(self, line: [u8], start: Place, edit ledger: Ledger) {
   claim every key: Key {
     every sighting: Sighting {
       ledger.has_seen(key, sighting)
-        == ((old ledger).has_seen(key, sighting) or shows(line, start, old ledger, key, sighting))
+        == ((old ledger).has_seen(key, sighting)
+          or shows(@form, line, start, old ledger, key, sighting))
     }
   }
 
   // Only a window's first watermark record closes it.
   claim every window: Text {
     ledger.watermarks.get(window)
-      == if (old ledger).watermarks.has(window) or watermark_of(line) != window {
+      == if (old ledger).watermarks.has(window) or watermark_of(@form, line) != window {
         (old ledger).watermarks.get(window)
       } else {
         start
       }
   }
 
-  closed_window = watermark_in(line)
+  watermark = watermark_in(@form, line)
   var from: Size = 0
   while next_long_run(line, from) is some(run) {
     // The ledger has gained just the keys that start before `from`.
-    invariant has_recorded(old ledger, ledger, line, start, 0, from)
+    invariant has_recorded(old ledger, ledger, @form, line, start, 0, from)
 
     spec before = ledger
-    @scan_run(line, start, run, closed_window is not none, edit ledger)
-    proof recorded_more(old ledger, before, ledger, line, start, from, run.start, run.end)
+    @scan_run(line, start, run, watermark?.name, edit ledger)
+    proof recorded_more(old ledger, before, ledger, @form, line, start, from, run.start, run.end)
     from = run.end
   }
 
-  if closed_window is some(window) { ledger.close_window(window, start) }
+  if watermark is some(record) { ledger.close_window(record.window, start) }
 }
 
 fn Scanner.scan_run(
@@ -83,30 +95,29 @@ fn Scanner.scan_run(
   line: [u8],
   start: Place,
   run: Run,
-  is_watermark: Bool,
+  window_name: Span?,
   edit ledger: Ledger,
 ) {
   proved require @serves(ledger),
     is_long_run(line, run),
-    is_watermark == (watermark_of(line) is not none)
-  claim has_recorded(old ledger, ledger, line, start, run.start, run.end)
+    is_name_of_window(window_name, @form, line)
+  claim has_recorded(old ledger, ledger, @form, line, start, run.start, run.end)
 
   // Neither a longer run, such as a SHA-256 digest, nor a window's name is an uncommitted key.
   digits = line[run.start..run.end]
   if keys.parse(digits) is some(key) {
     proof short_run_has_one_key(line, run, key)
-    if not is_watermark or ledger.committed.has(key) {
-      ledger.record(key, shifted(start, run.start))
-    }
+    is_in_name = window_name is some(name) and name.start <= run.start and run.end <= name.end
+    if not is_in_name or ledger.committed.has(key) { ledger.record(key, shifted(start, run.start)) }
 
     return
   }
 
   // One key mustn't hide another that overlaps it. The tally drops a key's overlaps with itself.
-  proof longer_run_has_committed_keys(line, run)
+  proof longer_run_has_committed_keys(@form, line, run)
   var from: Size = 0
   while @search.find(digits, from) is some(found) {
-    invariant has_recorded(old ledger, ledger, line, start, run.start, run.start + from)
+    invariant has_recorded(old ledger, ledger, @form, line, start, run.start, run.start + from)
 
     spec at = run.start + found.at
     prove keys.is_written_at(found.key, line, at)
@@ -118,7 +129,7 @@ fn Scanner.scan_run(
 
     prove every other in run.start + from..=at {
       every key: Key {
-        occurs_at(key, (old ledger).window_of(key) is not none, line, other)
+        occurs_at(key, (old ledger).window_of(key) is not none, @form, line, other)
           == (other == at and key == found.key)
       }
     }
@@ -130,10 +141,26 @@ fn Scanner.scan_run(
 
 fn shifted(place: Place, bytes: Int) -> Place { Place { ..place, column: place.column + bytes } }
 
+// A key that's wholly inside `name` is part of the window's name.
+data Watermark { window: Str, name: Span }
+
+fn watermark_in(form: Form?, line: [u8]) -> Watermark? {
+  claim result?.window == watermark_of(form, line)
+  claim is_name_of_window(result?.name, form, line)
+
+  if form is some(given) {
+    name = try given.find_name(line)
+    Watermark { window: try line[name.start..name.end].utf8(), name }
+  } else {
+    // No key fits anywhere else on such a line, so the whole of it can stand for the name.
+    Watermark { window: try plain_watermark_in(line), name: Span { start: 0, end: line.size } }
+  }
+}
+
 // Returns the window that the line closes. The line can't hold anything else, or free text such as
 // "WATERMARK w1 is overdue" would let early keys pass.
-fn watermark_in(line: [u8]) -> Str? {
-  claim result == watermark_of(line)
+fn plain_watermark_in(line: [u8]) -> Str? {
+  claim result == watermark_of(none, line)
 
   var words = line.words()
   if try words.next() != watermark_word.bytes { return none }

@@ -1,35 +1,49 @@
 // What the output's text means, in the words of SPEC.md and NOTES.md. Only claims use this.
+import ./forms { Form, Span }
 import ./keys { Key }
 
 pub spec fn is_hex_at(line: [u8], at: Int) -> Bool {
   0 <= at < line.size and digit_of(line[at]) < 16
 }
 
-// The window that the line closes, if it's a watermark record.
-pub spec fn watermark_of(line: [u8]) -> Str? {
-  if line.word_list() is [first, window] and first == "WATERMARK".bytes {
+// The window that the line closes, if it's a watermark record. Here and below, `form` is the one
+// that --watermark gives, if any.
+pub spec fn watermark_of(form: Form?, line: [u8]) -> Str? {
+  if form is some(given) {
+    name = try given.find_name(line)
+    line[name.start..name.end].utf8()
+  } else if line.word_list() is [first, window] and first == "WATERMARK".bytes {
     window.utf8()
   } else {
     none
   }
 }
 
+// The line is a watermark record, and the key at `at` is wholly inside its window's name. With no
+// form, that's the only place on such a line where a key fits.
+pub spec fn is_in_window_name(form: Form?, line: [u8], at: Int) -> Bool {
+  watermark_of(form, line) is not none
+    and if form is some(given) {
+      given.find_name(line) is some(name) and name.start <= at and at + 32 <= name.end
+    }
+}
+
 // A committed key occurs wherever its digits do. Any other has to be a whole run of hex digits,
-// outside a watermark record.
-pub spec fn occurs_at(key: Key, is_committed: Bool, line: [u8], at: Int) -> Bool {
+// and not wholly inside a window's name.
+pub spec fn occurs_at(key: Key, is_committed: Bool, form: Form?, line: [u8], at: Int) -> Bool {
   keys.is_written_at(key, line, at)
     and (is_committed
       or (not is_hex_at(line, at - 1)
         and not is_hex_at(line, at + 32)
-        and watermark_of(line) is none))
+        and not is_in_window_name(form, line, at)))
 }
 
 // One line of the output, without its line ending. Its file and number are as in a Place.
 pub spec data Line { file: Size, number: Size, text: List<u8> }
 
 // A watermark record for the window is among the first `count` lines.
-pub spec fn is_closed(window: Str, lines: [Line], count: Int) -> Bool {
-  any i, line in lines { i < count and watermark_of(line.text) == window }
+pub spec fn is_closed(window: Str, form: Form?, lines: [Line], count: Int) -> Bool {
+  any i, line in lines { i < count and watermark_of(form, line.text) == window }
 }
 
 pub spec fn is_printed(key: Key, lines: [Line]) -> Bool {
@@ -53,26 +67,26 @@ pub spec fn is_printed_twice(key: Key, lines: [Line]) -> Bool {
   }
 }
 
-pub spec fn is_printed_early(key: Key, window: Str, lines: [Line]) -> Bool {
+pub spec fn is_printed_early(key: Key, window: Str, form: Form?, lines: [Line]) -> Bool {
   any i, line in lines {
-    not is_closed(window, lines, i)
+    not is_closed(window, form, lines, i)
       and any at in 0..line.text.size { keys.is_written_at(key, line.text, at) }
   }
 }
 
 // The key is printed in a way that would be reported if it weren't committed.
-pub spec fn is_printed_alone(key: Key, lines: [Line]) -> Bool {
+pub spec fn is_printed_alone(key: Key, form: Form?, lines: [Line]) -> Bool {
   any line in lines {
-    any at in 0..line.text.size { occurs_at(key, false, line.text, at) }
+    any at in 0..line.text.size { occurs_at(key, false, form, line.text, at) }
   }
 }
 
 // `window` is the one that the key is committed to, if any.
-pub spec fn is_as_promised(key: Key, window: Text?, lines: [Line]) -> Bool {
+pub spec fn is_as_promised(key: Key, window: Text?, form: Form?, lines: [Line]) -> Bool {
   match window {
     some(name) => is_printed(key, lines)
       and not is_printed_twice(key, lines)
-      and not is_printed_early(key, name, lines)
-    none => not is_printed_alone(key, lines)
+      and not is_printed_early(key, name, form, lines)
+    none => not is_printed_alone(key, form, lines)
   }
 }

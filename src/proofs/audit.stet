@@ -15,28 +15,36 @@ spec fn are_in_order(lines: [Line], file: Int, number: Int) -> Bool {
 }
 
 // The line at this index has the sighting, of a key that's committed to `window` or to none.
-spec fn is_on_line(sighting: Sighting, key: Key, window: Text?, lines: [Line], index: Int) -> Bool {
+spec fn is_on_line(
+  sighting: Sighting,
+  key: Key,
+  window: Text?,
+  form: Form?,
+  lines: [Line],
+  index: Int,
+) -> Bool {
   0 <= index < lines.size
     and sighting.place.file == lines[index].file
     and sighting.place.line == lines[index].number
-    and occurs_at(key, window is not none, lines[index].text, sighting.place.column - 1)
-    and sighting.is_before_watermark == (window is some(name) and not is_closed(name, lines, index))
+    and occurs_at(key, window is not none, form, lines[index].text, sighting.place.column - 1)
+    and sighting.is_before_watermark
+      == (window is some(name) and not is_closed(name, form, lines, index))
 }
 
-spec fn has_every_sighting(ledger: Ledger, lines: [Line]) -> Bool {
+spec fn has_every_sighting(ledger: Ledger, form: Form?, lines: [Line]) -> Bool {
   every key: Key {
     every sighting: Sighting {
       ledger.has_seen(key, sighting) == any index in 0..lines.size {
-        is_on_line(sighting, key, ledger.window_of(key), lines, index)
+        is_on_line(sighting, key, ledger.window_of(key), form, lines, index)
       }
     }
   }
 }
 
-proof fn one_more_line(before: Ledger, after: Ledger, lines: [Line], line: Line) {
-  require has_every_sighting(before, lines)
+proof fn one_more_line(before: Ledger, after: Ledger, form: Form?, lines: [Line], line: Line) {
+  require has_every_sighting(before, form, lines)
   require every window: Text {
-    before.watermarks.has(window) == is_closed(window, lines, lines.size)
+    before.watermarks.has(window) == is_closed(window, form, lines, lines.size)
   }
 
   require every key: Key { after.window_of(key) == before.window_of(key) }
@@ -45,6 +53,7 @@ proof fn one_more_line(before: Ledger, after: Ledger, lines: [Line], line: Line)
       after.has_seen(key, sighting)
         == (before.has_seen(key, sighting)
           or scanner.shows(
+            form,
             line.text,
             Place { file: line.file, line: line.number, column: 1 },
             before,
@@ -54,17 +63,18 @@ proof fn one_more_line(before: Ledger, after: Ledger, lines: [Line], line: Line)
     }
   }
 
-  claim has_every_sighting(after, lines + [line])
+  claim has_every_sighting(after, form, lines + [line])
 
   prove every key: Key {
     every sighting: Sighting {
       after.has_seen(key, sighting) == any index in 0..lines.size + 1 {
-        is_on_line(sighting, key, before.window_of(key), lines + [line], index)
+        is_on_line(sighting, key, before.window_of(key), form, lines + [line], index)
       }
     }
   } by {
-    prove is_on_line(sighting, key, before.window_of(key), lines + [line], lines.size)
+    prove is_on_line(sighting, key, before.window_of(key), form, lines + [line], lines.size)
       == scanner.shows(
+        form,
         line.text,
         Place { file: line.file, line: line.number, column: 1 },
         before,
@@ -82,13 +92,19 @@ spec fn sighting_at(audit: Audit, key: Key, index: Int, at: Int) -> Sighting {
   Sighting {
     place: Place { file: line.file, line: line.number, column: at + 1 },
     is_before_watermark: audit.ledger.window_of(key) is some(name)
-      and not is_closed(name, audit.lines, index),
+      and not is_closed(name, audit.scanner.form, audit.lines, index),
   }
 }
 
 proof fn is_seen(audit: Audit, key: Key, index: Int, at: Int) {
   require 0 <= index < audit.lines.size, 0 <= at < audit.lines[index].text.size
-  claim if occurs_at(key, audit.ledger.committed.has(key), audit.lines[index].text, at) {
+  claim if occurs_at(
+    key,
+    audit.ledger.committed.has(key),
+    audit.scanner.form,
+    audit.lines[index].text,
+    at,
+  ) {
     audit.ledger.has_seen(key, sighting_at(audit, key, index, at))
   }
 }
@@ -98,12 +114,14 @@ proof fn history_follows_the_text(audit: Audit, key: Key, window: Text, history:
     and commit.window == window
     and commit.tally.history == history
   claim is_printed(key, audit.lines) == not history.is_empty()
-  claim is_printed_early(key, window, audit.lines)
+  claim is_printed_early(key, window, audit.scanner.form, audit.lines)
     == any seen in history { seen.is_before_watermark }
   claim is_printed_twice(key, audit.lines) == tally.has_two_apart(history)
 
   prove every seen in history {
-    any index in 0..audit.lines.size { is_on_line(seen, key, window, audit.lines, index) }
+    any index in 0..audit.lines.size {
+      is_on_line(seen, key, window, audit.scanner.form, audit.lines, index)
+    }
   }
 
   prove every index, line in audit.lines {

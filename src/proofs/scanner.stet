@@ -8,6 +8,13 @@ spec fn is_long_run(line: [u8], run: Run) -> Bool {
     and every at in run.start..run.end { is_hex_at(line, at) }
 }
 
+// `name` holds just those keys of the line that are inside a window's name.
+spec fn is_name_of_window(name: Span?, form: Form?, line: [u8]) -> Bool {
+  every at in 0..=line.size - 32 {
+    is_in_window_name(form, line, at) == (name is some(span) and span.start <= at <= span.end - 32)
+  }
+}
+
 // No key starts in `from..to`.
 spec fn has_no_key(line: [u8], from: Int, to: Int) -> Bool {
   every at in from..to {
@@ -19,6 +26,7 @@ spec fn has_no_key(line: [u8], from: Int, to: Int) -> Bool {
 spec fn has_recorded(
   before: Ledger,
   after: Ledger,
+  form: Form?,
   line: [u8],
   start: Place,
   from: Int,
@@ -31,7 +39,7 @@ spec fn has_recorded(
         after.has_seen(key, sighting)
           == (before.has_seen(key, sighting)
             or (from <= sighting.place.column - start.column < to
-              and shows(line, start, before, key, sighting)))
+              and shows(form, line, start, before, key, sighting)))
       }
     }
 }
@@ -40,6 +48,7 @@ proof fn recorded_more(
   first: Ledger,
   second: Ledger,
   third: Ledger,
+  form: Form?,
   line: [u8],
   start: Place,
   done: Int,
@@ -47,9 +56,9 @@ proof fn recorded_more(
   to: Int,
 ) {
   require 0 <= done <= from <= to, has_no_key(line, done, from)
-  require has_recorded(first, second, line, start, 0, done),
-    has_recorded(second, third, line, start, from, to)
-  claim has_recorded(first, third, line, start, 0, to)
+  require has_recorded(first, second, form, line, start, 0, done),
+    has_recorded(second, third, form, line, start, from, to)
+  claim has_recorded(first, third, form, line, start, 0, to)
 }
 
 proof fn short_run_has_one_key(line: [u8], run: Run, key: Key) {
@@ -68,11 +77,11 @@ proof fn short_run_has_one_key(line: [u8], run: Run, key: Key) {
   }
 }
 
-proof fn longer_run_has_committed_keys(line: [u8], run: Run) {
+proof fn longer_run_has_committed_keys(form: Form?, line: [u8], run: Run) {
   require is_long_run(line, run), keys.parse(line[run.start..run.end]) is none
   claim every at in run.start..run.end {
     every key: Key {
-      not occurs_at(key, false, line, at)
+      not occurs_at(key, false, form, line, at)
         and keys.is_written_at(key, line, at)
           == keys.is_written_at(key, line[run.start..run.end], at - run.start)
     }
