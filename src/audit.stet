@@ -6,6 +6,7 @@ import ./forms { Form }
 import ./keys { Key }
 import ./ledger { Ledger }
 import ./scanner { Scanner }
+import ./streams { Stream }
 import ./tally { Place, Sighting }
 import ./text_rules {
   Line, is_as_promised, is_closed, is_printed, is_printed_alone, is_printed_early, is_printed_twice,
@@ -21,13 +22,14 @@ pub type Audit {
 }
   claim @scanner.serves(@ledger)
   claim are_in_order(@lines, @files_read, @line_number)
-  claim every window: Text {
-    @ledger.watermarks.has(window) == is_closed(window, @scanner.form, @lines, @lines.size)
-  }
+  claim has_every_watermark(@ledger, @scanner.form, @lines)
   claim has_every_sighting(@ledger, @scanner.form, @lines)
 
-pub fn Audit.new(log: CommitLog, watermark_form: Form?) -> Audit {
-  claim if succeeds { identical(result.scanner.form, watermark_form) }
+pub fn Audit.new(log: CommitLog, watermark_form: Form?, take file_streams: List<Stream>) -> Audit {
+  claim if succeeds {
+    identical(result.scanner.form, watermark_form) and result.ledger.streams == old file_streams
+  }
+
   claim if succeeds {
     result.lines.is_empty() and result.files_read == 0 and result.line_number == 0
   }
@@ -36,21 +38,30 @@ pub fn Audit.new(log: CommitLog, watermark_form: Form?) -> Audit {
     every key: Key { result.ledger.window_of(key) == log.window_of.get(key) }
   }
 
-  Audit { scanner: Scanner.new(log, watermark_form), ledger: Ledger.new(log) }
+  Audit { scanner: Scanner.new(log, watermark_form), ledger: Ledger.new(log, file_streams) }
 }
 
 pub fn Audit.add_line(edit self, text: [u8]) {
+  require @files_read < @ledger.streams.size
   claim @files_read == old @files_read and @line_number == old @line_number + 1
-  claim @lines == old @lines + [Line { file: @files_read, number: @line_number, text }]
+  claim @lines
+    == old @lines + [
+      Line { file: @files_read, number: @line_number, stream: @ledger.streams[@files_read], text },
+    ]
   claim every key: Key { @ledger.window_of(key) == (old @ledger).window_of(key) }
-  claim identical(@scanner, old @scanner)
+  claim identical(@scanner, old @scanner) and identical(@ledger.streams, old @ledger.streams)
 
   @line_number += 1
   @scanner.scan_line(text, Place { file: @files_read, line: @line_number, column: 1 }, edit @ledger)
-  @lines = proof_only(@lines + [Line { file: @files_read, number: @line_number, text }])
+  @lines = proof_only(
+    @lines + [
+      Line { file: @files_read, number: @line_number, stream: @ledger.streams[@files_read], text },
+    ]
+  )
   proof one_more_line(old @ledger, @ledger, @scanner.form, old @lines, Line {
     file: @files_read,
     number: @line_number,
+    stream: @ledger.streams[@files_read],
     text,
   })
 }

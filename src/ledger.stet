@@ -1,6 +1,7 @@
 // The state of an audit: every key that's committed or seen, and the windows that have closed.
 import ./commit_log { CommitLog }
 import ./keys { Key }
+import ./streams { Stream }
 import ./tally { Group, Place, Sighting, Tally }
 
 pub data Commit { window: Text, tally: Tally }
@@ -8,7 +9,8 @@ pub data Commit { window: Text, tally: Tally }
 pub type Ledger {
   pub readonly committed: Map<Key, Commit>,
   pub readonly uncommitted: Map<Key, Tally>,
-  pub readonly watermarks: Map<Text, Place>,  // Each closed window's first watermark record.
+  pub readonly streams: List<Stream>,                      // Each file's, in the order of reading.
+  pub readonly watermarks: Map<Stream, Map<Text, Place>>,  // Each closed window's first record.
 }
   // No key is counted both as committed and as uncommitted.
   claim every key, _ in @uncommitted { not @committed.has(key) }
@@ -16,8 +18,10 @@ pub type Ledger {
 
 pub spec fn Ledger.window_of(self, key: Key) -> Text? { @committed.get(key)?.window }
 
-pub spec fn Ledger.awaits_watermark(self, key: Key) -> Bool {
-  @window_of(key) is some(window) and not @watermarks.has(window)
+pub spec fn Ledger.awaits_watermark(self, key: Key, file: Size) -> Bool {
+  @window_of(key) is some(window)
+    and @streams.get(file) is some(stream)
+    and @watermark(stream, window) is none
 }
 
 pub spec fn Ledger.has_seen(self, key: Key, sighting: Sighting) -> Bool {
@@ -25,38 +29,53 @@ pub spec fn Ledger.has_seen(self, key: Key, sighting: Sighting) -> Bool {
     or (@uncommitted.get(key) is some(seen) and seen.history.has(sighting))
 }
 
-pub fn Ledger.new(log: CommitLog) -> Ledger {
+pub fn Ledger.new(log: CommitLog, take file_streams: List<Stream>) -> Ledger {
   claim every key: Key { result.committed.has(key) == log.window_of.has(key) }
   claim every key, commit in result.committed {
     log.window_of.get(key) == commit.window and commit.tally.history.is_empty()
   }
 
   claim result.uncommitted.is_empty() and result.watermarks.is_empty()
+  claim result.streams == old file_streams
 
   var committed = Map<Key, Commit>()
   for key, window in log.window_of { committed[key] = Commit { window, tally: Tally.new() } }
-  Ledger { committed, uncommitted: Map(), watermarks: Map() }
+  Ledger { committed, uncommitted: Map(), streams: file_streams, watermarks: Map() }
 }
 
+// Returns the place of the window's first watermark record in the stream.
+pub fn Ledger.watermark(self, stream: Stream, window: Str) -> Place? {
+  (try @watermarks.get(stream)).get(window)
+}
+
+// Closes the window in the stream of the place's file.
 pub fn Ledger.close_window(edit self, window: Str, place: Place) {
-  claim @watermarks.get(window) == ((old @watermarks).get(window) else place)
-  claim every other: Text {
-    other == window or @watermarks.get(other) == (old @watermarks).get(other)
+  require place.file < @streams.size
+  claim @watermark(@streams[place.file], window)
+    == ((old self).watermark(@streams[place.file], window) else place)
+  claim every stream: Stream {
+    every other: Text {
+      (stream == @streams[place.file] and other == window)
+        or @watermark(stream, other) == (old self).watermark(stream, other)
+    }
   }
 
   claim identical(@committed, old @committed) and identical(@uncommitted, old @uncommitted)
+  claim identical(@streams, old @streams)
 
-  if not @watermarks.has(window) { @watermarks[window] = place }
+  edit closed = @watermarks.get_or_insert(@streams[place.file], Map())
+  if not closed.has(window) { closed[window] = place }
 }
 
 // Keys and watermarks have to be recorded in the order that they're read.
 pub fn Ledger.record(edit self, key: Key, place: Place) {
+  require place.file < @streams.size
   claim match (old @committed).get(key) {
     some(before) => @committed.get(key) is some(after)
       and after.window == before.window
       and after.tally.history
         == before.tally.history
-          + [Sighting { place, is_before_watermark: not @watermarks.has(before.window) }]
+          + [Sighting { place, is_before_watermark: (old self).awaits_watermark(key, place.file) }]
     none => @uncommitted.has(key)
   }
 
@@ -66,7 +85,7 @@ pub fn Ledger.record(edit self, key: Key, place: Place) {
         and identical(@uncommitted.get(other), (old @uncommitted).get(other)))
   }
 
-  claim identical(@watermarks, old @watermarks)
+  claim identical(@watermarks, old @watermarks) and identical(@streams, old @streams)
   claim every other: Key { @window_of(other) == (old self).window_of(other) }
   claim every other: Key {
     every sighting: Sighting {
@@ -74,12 +93,13 @@ pub fn Ledger.record(edit self, key: Key, place: Place) {
         == ((old self).has_seen(other, sighting)
           or (other == key
             and sighting.place == place
-            and sighting.is_before_watermark == (old self).awaits_watermark(key)))
+            and sighting.is_before_watermark == (old self).awaits_watermark(key, place.file)))
     }
   }
 
   if edit @committed.get(key) is some(commit) {
-    commit.tally.record(Sighting { place, is_before_watermark: not @watermarks.has(commit.window) })
+    is_closed = @watermarks.get(@streams[place.file]) is some(closed) and closed.has(commit.window)
+    commit.tally.record(Sighting { place, is_before_watermark: not is_closed })
   } else {
     @uncommitted.get_or_insert(key, Tally.new())
       .record(Sighting { place, is_before_watermark: false })

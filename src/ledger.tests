@@ -9,7 +9,7 @@ fn two_commits() -> Ledger {
   var log = CommitLog.new()
   log.add_line("{keys.to_hex(a)} w1")
   log.add_line("{keys.to_hex(b)} w2")
-  Ledger.new(log)
+  Ledger.new(log, [:whole_folder])
 }
 
 test "keys are missing until they're seen" {
@@ -29,7 +29,7 @@ test "a watermark closes only its own window" {
 test "a window's first watermark is the one that's kept" {
   var ledger = two_commits()
   for number in 1..3 { ledger.close_window("w1", line(number)) }
-  expect ledger.watermarks.get("w1") == line(1)
+  expect ledger.watermark(:whole_folder, "w1") == line(1)
 }
 
 test "one uncommitted key fails an audit that would have passed" {

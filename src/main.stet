@@ -1,4 +1,4 @@
-// audit-once [--watermark FORM] COMMIT_LOG OUTPUT_FOLDER
+// audit-once [--watermark FORM] [--partition FORM] COMMIT_LOG OUTPUT_FOLDER
 import cli
 import io
 import system
@@ -11,6 +11,7 @@ import ./key_search
 import ./keys { Key }
 import ./outputs
 import ./report
+import ./streams
 
 const exit_passed: u8 = 0
 const exit_failed: u8 = 1
@@ -26,16 +27,26 @@ const exit_no_verdict: u8 = 2
 // It has {name} once, and other text to look for. Before {name}, a * skips to the first place where
 // the next piece is. The name ends where what follows {name} is first found, or else, if nothing
 // follows, with the text. Case matters, and there are no escapes.
+//
+// The folder is read as one stream, unless there's --partition, as in --partition 'part-{name}-'.
+// Then each partition is a stream, and so is each file that doesn't match. A watermark closes its
+// window only in its own stream.
 data Options {
   commit_log: cli.File,     // the committed keys and their windows
   output_folder: cli.File,  // the files that the pipeline wrote
   watermark: cli.AnyText?,  // any line that matches closes the named window, in place of WATERMARK
+  partition: cli.AnyText?,  // a file's path names its partition, which needs its own watermarks
 }
   where watermark is none or form_of(watermark) is not none,
-    "--watermark needs \{name} exactly once, no * after it, and something besides \{name} and *"
+    "--watermark needs \{name} exactly once, no * after it, and something besides \{name} and *",
+    partition is none or form_of(partition) is not none,
+    "--partition needs \{name} exactly once, no * after it, and something besides \{name} and *"
 
 Options is cli.Cli {
-  commit_log as "COMMIT_LOG", output_folder as "OUTPUT_FOLDER", watermark as "--watermark FORM"
+  commit_log as "COMMIT_LOG",
+  output_folder as "OUTPUT_FOLDER",
+  watermark as "--watermark FORM",
+  partition as "--partition FORM"
 }
 
 // An AnyText may begin with a dash, as a form may.
@@ -66,8 +77,12 @@ fn read_commit_log(path: Path) -> CommitLog {
   log
 }
 
-fn scan_files(log: CommitLog, files: [io.WalkEntry], watermark: Form?) -> Audit {
+fn scan_files(log: CommitLog, files: [io.WalkEntry], watermark: Form?, partition: Form?) -> Audit {
   claim if succeeds { identical(result.scanner.form, watermark) }
+  claim if succeeds {
+    result.ledger.streams == streams.assign(files.map(file => file.name), partition)
+  }
+
   claim if succeeds {
     every key: Key { result.ledger.window_of(key) == log.window_of.get(key) }
   }
@@ -103,7 +118,7 @@ fn scan_files(log: CommitLog, files: [io.WalkEntry], watermark: Form?) -> Audit 
     encoding.check_searchable.calls.size == files.size and encoding.check_searchable never failed
   }
 
-  var progress = Audit.new(log, watermark)
+  var progress = Audit.new(log, watermark, streams.assign(files.map(file => file.name), partition))
   for entry in files {
     file = io.open(entry.path)
     encoding.check_searchable(file, entry.name)
@@ -115,7 +130,7 @@ fn scan_files(log: CommitLog, files: [io.WalkEntry], watermark: Form?) -> Audit 
 }
 
 // Prints the report, and returns whether the audit passed.
-fn run_audit(log_path: Path, folder: Path, watermark: Form?) -> Bool {
+fn run_audit(log_path: Path, folder: Path, watermark: Form?, partition: Form?) -> Bool {
   // All that's printed is the report of the scan, and the result is that scan's verdict.
   claim if succeeds {
     any scan_files returned scan {
@@ -126,15 +141,18 @@ fn run_audit(log_path: Path, folder: Path, watermark: Form?) -> Bool {
   }
 
   // The scan is of this commit log and of all this folder's files, which are checked afterward.
-  claim before scan_files(log, files, _) {
+  claim before scan_files(log, files, _, _) {
     (any read_commit_log(path) returned commits { path == log_path and identical(commits, log) })
       and any outputs.list(path, _) returned listed { path == folder and identical(listed, files) }
   }
 
-  claim before scan_files(_, _, form) { identical(form, watermark) }
+  claim before scan_files(_, _, one, other) {
+    identical(one, watermark) and identical(other, partition)
+  }
+
   claim before scan_files { outputs.versions_of returned _ }
   claim before outputs.check_unchanged(path, _, expected) {
-    path == folder and any scan_files(_, files, _) returned _ {
+    path == folder and any scan_files(_, files, _, _) returned _ {
       any outputs.versions_of(listed) returned versions {
         identical(files, listed) and identical(versions, expected)
       }
@@ -147,7 +165,7 @@ fn run_audit(log_path: Path, folder: Path, watermark: Form?) -> Bool {
   log = read_commit_log(log_path)
   files = outputs.list(folder, log_path)
   versions = outputs.versions_of(files)
-  found = scan_files(log, files, watermark).ledger
+  found = scan_files(log, files, watermark, partition).ledger
   if file_version.of(log_path) != log_version { fail CommitLogChanged {} }
   outputs.check_unchanged(folder, log_path, versions)
   io.write_stdout(report.render(found, files.map(file => file.name)))
@@ -165,11 +183,12 @@ fn main() -> u8 {
   // A valid command line always leads to one audit, of the paths and forms that it gives.
   claim cli.read<Options> called
   claim if cli.read<Options> returned _ { run_audit.calls.size == 1 }
-  claim before run_audit(log_path, folder, watermark) {
+  claim before run_audit(log_path, folder, watermark, partition) {
     any cli.read<Options> returned options {
       log_path == options.commit_log.path()
         and folder == options.output_folder.path()
         and identical(watermark, form_of(options.watermark))
+        and identical(partition, form_of(options.partition))
     }
   }
 
@@ -178,6 +197,7 @@ fn main() -> u8 {
     options.commit_log.path(),
     options.output_folder.path(),
     form_of(options.watermark),
+    form_of(options.partition),
   ) catch e {
     message: LogLine = match e {
       io.Error(error) => "{error}"

@@ -247,7 +247,7 @@ test "a failed read isn't taken for the end of a file"
   // The first read is of the file's encoding, and the second is of its lines.
   if each(false, true) { Disk.read_at_yielding.answer_next(:ok(0)) }
   Disk.read_at_yielding.answer_next(:failed(:denied))
-  expect scan_files(CommitLog.new(), files, none) fails io.Error { reason: :denied, .. }
+  expect scan_files(CommitLog.new(), files, none, none) fails io.Error { reason: :denied, .. }
 }
 
 // Audits once for each of the command's file operations, with `change` made just before that one.
@@ -432,6 +432,13 @@ table SampleWatermarkForm | text: Str {
   before_digits           | ` {name}e0`
 }
 
+// Each leaves some of the drawn files unmatched.
+table SamplePartitionForm | text: Str {
+  shared_start            | `p{name}t-`
+  top_folder              | `{name}/`
+  number                  | `*-{name}`
+}
+
 // Generated outputs join these with nothing between them, so keys touch, overlap and form by
 // accident.
 type Piece =
@@ -460,6 +467,7 @@ fn expect_audit(
 ) {
   var arguments: List<Text> = ["log", "out"]
   if options.watermark is some(form) { arguments.extend(["--watermark", form]) }
+  if options.partition is some(form) { arguments.extend(["--partition", form]) }
   scenarios.run(main, autostart: false, files: [("log", log.bytes)], () => {
     scenarios.main_host().edit_disk((edit disk) => { disk.folders["out"] = true })
     for file in files { write_file("out/{file.name}", file.text) }
@@ -471,6 +479,7 @@ test "the whole report and the exit code match a plain model" (
   log_lines: List<(SampleKey, SampleWindow)>,
   contents: List<(SampleName, List<Piece>)>,
   watermark: SampleWatermarkForm?,
+  partition: SamplePartitionForm?,
 ) with scenarios {
   // A key that comes again repeats its first commit, in uppercase.
   var log = "", commits = List<model.Commit>()
@@ -488,8 +497,9 @@ test "the whole report and the exit code match a plain model" (
     model.OutputFile { name: name.text, text: pieces.map(piece => piece.text()).join("") }
   })
 
-  // Each folder is audited with and without the option.
-  options = model.Options { watermark: if each(false, true) { watermark?.text } else { none } }
+  // Each folder is audited with and without the options.
+  options =
+    each(model.Options {}, model.Options { watermark: watermark?.text, partition: partition?.text })
   expect_audit(log, files, model.audit(commits, files, options), options)
 }
 
@@ -734,11 +744,74 @@ test "a form can begin with a dash, and match a line that isn't UTF-8" with scen
 }
 
 test "a bad form, or an option that's given twice, gives no verdict" with scenarios {
-  option = "--watermark"
+  option = each("--watermark", "--partition")
   value =
     each(`'WATERMARK {name}*'`, `'*{name}'`, "''", `'part-{name}-' ` + option + ` 'task={name}/'`)
   with_tool(() => {
     result = run_command("{option} {value} log out")
     expect result.exit_code == 2 and result.stdout == "" and result.stderr.contains(option)
+  })
+}
+
+const by_task = `part-{name}-`
+
+test "a partition's files are one stream, even with others between them" with scenarios {
+  event = `{"type":"event","window":"w1","id":"`
+  files = [
+    output("_SUCCESS", ""),
+    output("hour=1/part-2-0", "{json_watermark("w1")}{event}{k1}\"}\n"),
+    output("hour=1/part-10-0", json_watermark("w1") + json_watermark("w2")),
+    output("hour=2/part-2-1", "{json_watermark("w2")}{event.replace("w1", "w2")}{k3}\"}\n"),
+    output("hour=2/part-10-1", "{event}{k2}\"}\n"),
+  ]
+  expected = CommandResult {
+    stdout: "PASS: 3 committed (3 clean, 0 duplicated, 0 missing, 0 early), 0 uncommitted, 5 files read\n",
+  }
+
+  options = model.Options { watermark: json_form, partition: by_task }
+  expect_audit("{k1} w1\n{k2} w1\n{k3} w2\n", files, expected, options)
+}
+
+test "only early keys are judged by partition" with scenarios {
+  stranger = "3a8d5e7f10c24b96a7d1e0f4c2b85967"
+  files = [
+    output("part-0-0", "WATERMARK w1\nid={k1}\nid={k4}\n"),
+    output("part-1-0", "id={k2}\n"),
+    output("part-1-1", "WATERMARK w1\nid={k4}\nWATERMARK w1\n"),
+    output("part-01-2", "id={k3}\nid={stranger}\n"),
+  ]
+  expected = failed([
+    "duplicated {k4} window w1, at part-0-0:3:4 and part-1-1:2:4",
+    "missing {k5} window w1",
+    "early {k2} window w1, at part-1-0:1:4, before the watermark at part-1-1:1",
+    "early {k3} window w1, at part-01-2:1:4, and no watermark closes its window in partition 01",
+    "uncommitted {stranger} at part-01-2:2:4",
+    "FAIL: 5 committed (1 clean, 1 duplicated, 1 missing, 2 early), 1 uncommitted, 4 files read",
+  ])
+  log = [k1, k2, k3, k4, k5].map(key => "{key} w1\n").join("")
+  expect_audit(log, files, expected, model.Options { partition: by_task })
+}
+
+test "a file that doesn't match is a stream by itself" with scenarios {
+  files = [
+    output("backfill-1", "WATERMARK w1\nid={k1}\n"),
+    output("backfill-2", "id={k2}\n"),
+    output("east/day/1", "WATERMARK w1\n"),
+    output("east/day/2", "id={k3}\n"),
+  ]
+  expected = failed([
+    "early {k2} window w1, at backfill-2:1:4, and no watermark closes its window in that file",
+    "FAIL: 3 committed (2 clean, 0 duplicated, 0 missing, 1 early), 0 uncommitted, 4 files read",
+  ])
+  options = model.Options { partition: `{name}/` }
+  expect_audit("{k1} w1\n{k2} w1\n{k3} w1\n", files, expected, options)
+}
+
+test "a file of a refused kind is still refused with the options" with scenarios {
+  name = each("part-1-0.br", "unmatched.br")
+  with_tool(() => {
+    write_file("out/{name}", "")
+    expect run_command("--watermark '{json_form}' --partition '{by_task}' log out")
+      == refused_as_packed(name)
   })
 }

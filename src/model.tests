@@ -5,14 +5,17 @@ import server/scenarios { CommandResult }
 
 pub data Commit { key: Text, window: Text }
 pub data OutputFile { name: Text, text: Text }
-pub data Options { watermark: Text? = none }
+pub data Options { watermark: Text? = none, partition: Text? = none }
 
 // `offset` counts from the start of all the output, and `name` is `file:line`. `window` is the one
-// that the line closes.
-data Line { offset: Int, name: Text, text: Text, window: Name? }
+// that the line closes, in the stream of `file`.
+data Line { offset: Int, name: Text, text: Text, window: Name?, file: Source }
+
+// `path` is below the folder.
+data Source { path: Text, is_partitioned: Bool, partition: Text? }
 
 // `name` is `file:line:column`.
-data Position { offset: Int, name: Text }
+data Position { offset: Int, name: Text, file: Source }
 
 // Each key is lowercase and is committed once. The files are in the order that they have to be
 // read.
@@ -93,14 +96,26 @@ pub fn name_in(form: Str, text: Str) -> Name? {
 fn lines_of(files: [OutputFile], options: Options) -> List<Line> {
   var lines = List<Line>(), offset = 0
   for file in files {
+    source = source_of(file, options)
     for index, text in file.text.replace("\r\n", "\n").split('\n').list() {
       window = window_closed_by(text, options)
-      lines.push(Line { offset, name: "{file.name}:{index + 1}", text, window })
+      lines.push(Line { offset, name: "{file.name}:{index + 1}", text, window, file: source })
       offset += text.size + 1
     }
   }
 
   lines
+}
+
+fn source_of(file: OutputFile, options: Options) -> Source {
+  partition = if options.partition is some(form) { name_in(form, file.name)?.text } else { none }
+  Source { path: file.name, is_partitioned: options.partition is not none, partition }
+}
+
+fn Source.shares_stream(self, other: Source) -> Bool {
+  not @is_partitioned
+    or @path == other.path
+    or (@partition is not none and @partition == other.partition)
 }
 
 fn window_closed_by(line: Str, options: Options) -> Name? {
@@ -110,7 +125,7 @@ fn window_closed_by(line: Str, options: Options) -> Name? {
 }
 
 fn Line.position(self, at: Int) -> Position {
-  Position { offset: @offset + at, name: "{@name}:{at + 1}" }
+  Position { offset: @offset + at, name: "{@name}:{at + 1}", file: @file }
 }
 
 fn positions_of(key: Str, lines: [Line]) -> List<Position> {
@@ -125,15 +140,18 @@ fn positions_of(key: Str, lines: [Line]) -> List<Position> {
   positions
 }
 
-fn watermark_of(window: Str, lines: [Line]) -> Line? {
-  lines.first_where(line => line.window is some(name) and name.text == window)
+fn watermark_of(window: Str, file: Source, lines: [Line]) -> Line? {
+  lines.first_where(
+    line => line.window is some(name) and name.text == window and line.file.shares_stream(file)
+  )
 }
 
 fn group_of(commit: Commit, lines: [Line]) -> Str {
-  offsets = positions_of(commit.key, lines).map(position => position.offset)
+  positions = positions_of(commit.key, lines)
+  offsets = positions.map(position => position.offset)
   if offsets.is_empty() { return "missing" }
   if offsets.any(one => offsets.any(other => other >= one + 32)) { return "duplicated" }
-  watermark = watermark_of(commit.window, lines) else return "early"
+  watermark = watermark_of(commit.window, positions[0].file, lines) else return "early"
   closed_at = watermark.offset + watermark.text.size
   if offsets.all(offset => offset > closed_at) { "clean" } else { "early" }
 }
@@ -142,9 +160,18 @@ fn evidence(group: Str, commit: Commit, lines: [Line]) -> Text {
   if group == "missing" { return "" }
   places = describe(positions_of(commit.key, lines))
   if group == "duplicated" { return ", {places}" }
-  match watermark_of(commit.window, lines) {
+  file = positions_of(commit.key, lines)[0].file
+  scope: Text = if file.partition is some(name) {
+    " in partition {name}"
+  } else if file.is_partitioned {
+    " in that file"
+  } else {
+    ""
+  }
+
+  match watermark_of(commit.window, file, lines) {
     some(watermark) => ", {places}, before the watermark at {watermark.name}"
-    none => ", {places}, and no watermark closes its window"
+    none => ", {places}, and no watermark closes its window{scope}"
   }
 }
 

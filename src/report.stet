@@ -2,6 +2,7 @@
 import printf
 import ./keys { Key }
 import ./ledger { Ledger }
+import ./streams { Stream }
 import ./tally { Copies, Group, Place }
 
 // The line begins with the label and the key.
@@ -73,9 +74,18 @@ fn evidence(ledger: Ledger, key: Key, files: [Text]) -> Text {
   copies = commit.tally.copies else return ""
   seen = describe_copies(copies, files)
   if commit.tally.group() is not :early { return ", {seen}" }
-  watermark =
-    ledger.watermarks.get(commit.window) else return ", {seen}, and no watermark closes its window"
+  stream = ledger.streams[copies.first.file]
+  watermark = ledger.watermark(stream, commit.window)
+    else return ", {seen}, and no watermark closes its window{describe_scope(stream)}"
   ", {seen}, before the watermark at {describe_line(watermark, files)}"
+}
+
+fn describe_scope(stream: Stream) -> Text {
+  match stream {
+    :whole_folder => ""
+    :partition(name) => " in partition {printf.replace_control_chars(name)}"
+    :lone_file(_) => " in that file"
+  }
 }
 
 fn describe_copies(copies: Copies, files: [Text]) -> Text {

@@ -5,10 +5,10 @@ fn key(number: u64) -> Key { Key { low: number } }
 fn hex(number: u64) -> Text { keys.to_hex(key(number)) }
 
 // Commits key 0 to the first window, key 1 to the second, and so on.
-fn ledger_of(windows: [Str]) -> Ledger {
+fn ledger_of(windows: [Str], file_streams: [Stream] = [:whole_folder, :whole_folder]) -> Ledger {
   var log = CommitLog.new()
   for number, window in windows { log.add_line("{hex(u64(number))} {window}") }
-  Ledger.new(log)
+  Ledger.new(log, file_streams)
 }
 
 test "each finding says where to look" {

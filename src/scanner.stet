@@ -6,6 +6,7 @@ import ./forms { Form, Span }
 import ./key_search { KeySearch }
 import ./keys { Key }
 import ./ledger { Ledger }
+import ./streams { Stream }
 import ./tally { Place, Sighting }
 import ./text_rules { is_hex_at, is_in_window_name, occurs_at, watermark_of }
 
@@ -39,7 +40,7 @@ pub spec fn shows(
       line,
       sighting.place.column - start.column,
     )
-    and sighting.is_before_watermark == ledger.awaits_watermark(key)
+    and sighting.is_before_watermark == ledger.awaits_watermark(key, start.file)
 }
 
 pub fn Scanner.new(log: CommitLog, form: Form?) -> Scanner {
@@ -53,7 +54,9 @@ pub fn Scanner.new(log: CommitLog, form: Form?) -> Scanner {
 
 // `start` is the place of the line's first byte. Lines have to be scanned in order.
 pub fn Scanner.scan_line(self, line: [u8], start: Place, edit ledger: Ledger) {
+  require start.file < ledger.streams.size
   proved require @serves(ledger)
+  claim identical(ledger.streams, old ledger.streams)
   claim every key: Key { ledger.window_of(key) == (old ledger).window_of(key) }
 
   // Every key in the line is recorded at its place, and nothing else is.
@@ -65,14 +68,18 @@ pub fn Scanner.scan_line(self, line: [u8], start: Place, edit ledger: Ledger) {
     }
   }
 
-  // Only a window's first watermark record closes it.
-  claim every window: Text {
-    ledger.watermarks.get(window)
-      == if (old ledger).watermarks.has(window) or watermark_of(@form, line) != window {
-        (old ledger).watermarks.get(window)
-      } else {
-        start
-      }
+  // Only a window's first watermark record closes it, and only in that record's stream.
+  claim every stream: Stream {
+    every window: Text {
+      ledger.watermark(stream, window)
+        == if (old ledger).watermark(stream, window) is none
+            and stream == ledger.streams[start.file]
+            and watermark_of(@form, line) == window {
+              start
+            } else {
+              (old ledger).watermark(stream, window)
+            }
+    }
   }
 
   watermark = watermark_in(@form, line)

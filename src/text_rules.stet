@@ -1,6 +1,7 @@
 // What the output's text means, in the words of SPEC.md and NOTES.md. Only claims use this.
 import ./forms { Form, Span }
 import ./keys { Key }
+import ./streams { Stream }
 
 pub spec fn is_hex_at(line: [u8], at: Int) -> Bool {
   0 <= at < line.size and digit_of(line[at]) < 16
@@ -39,11 +40,13 @@ pub spec fn occurs_at(key: Key, is_committed: Bool, form: Form?, line: [u8], at:
 }
 
 // One line of the output, without its line ending. Its file and number are as in a Place.
-pub spec data Line { file: Size, number: Size, text: List<u8> }
+pub spec data Line { file: Size, number: Size, stream: Stream, text: List<u8> }
 
-// A watermark record for the window is among the first `count` lines.
-pub spec fn is_closed(window: Str, form: Form?, lines: [Line], count: Int) -> Bool {
-  any i, line in lines { i < count and watermark_of(form, line.text) == window }
+// A watermark record for the window is in the stream, among the first `count` lines.
+pub spec fn is_closed(window: Str, stream: Stream, form: Form?, lines: [Line], count: Int) -> Bool {
+  any i, line in lines {
+    i < count and line.stream == stream and watermark_of(form, line.text) == window
+  }
 }
 
 pub spec fn is_printed(key: Key, lines: [Line]) -> Bool {
@@ -69,7 +72,7 @@ pub spec fn is_printed_twice(key: Key, lines: [Line]) -> Bool {
 
 pub spec fn is_printed_early(key: Key, window: Str, form: Form?, lines: [Line]) -> Bool {
   any i, line in lines {
-    not is_closed(window, form, lines, i)
+    not is_closed(window, line.stream, form, lines, i)
       and any at in 0..line.text.size { keys.is_written_at(key, line.text, at) }
   }
 }

@@ -28,7 +28,16 @@ spec fn is_on_line(
     and sighting.place.line == lines[index].number
     and occurs_at(key, window is not none, form, lines[index].text, sighting.place.column - 1)
     and sighting.is_before_watermark
-      == (window is some(name) and not is_closed(name, form, lines, index))
+      == (window is some(name) and not is_closed(name, lines[index].stream, form, lines, index))
+}
+
+spec fn has_every_watermark(ledger: Ledger, form: Form?, lines: [Line]) -> Bool {
+  every stream: Stream {
+    every window: Text {
+      (ledger.watermark(stream, window) is not none)
+        == is_closed(window, stream, form, lines, lines.size)
+    }
+  }
 }
 
 spec fn has_every_sighting(ledger: Ledger, form: Form?, lines: [Line]) -> Bool {
@@ -43,10 +52,7 @@ spec fn has_every_sighting(ledger: Ledger, form: Form?, lines: [Line]) -> Bool {
 
 proof fn one_more_line(before: Ledger, after: Ledger, form: Form?, lines: [Line], line: Line) {
   require has_every_sighting(before, form, lines)
-  require every window: Text {
-    before.watermarks.has(window) == is_closed(window, form, lines, lines.size)
-  }
-
+  require has_every_watermark(before, form, lines), before.streams.get(line.file) == line.stream
   require every key: Key { after.window_of(key) == before.window_of(key) }
   require every key: Key {
     every sighting: Sighting {
@@ -92,7 +98,7 @@ spec fn sighting_at(audit: Audit, key: Key, index: Int, at: Int) -> Sighting {
   Sighting {
     place: Place { file: line.file, line: line.number, column: at + 1 },
     is_before_watermark: audit.ledger.window_of(key) is some(name)
-      and not is_closed(name, audit.scanner.form, audit.lines, index),
+      and not is_closed(name, line.stream, audit.scanner.form, audit.lines, index),
   }
 }
 

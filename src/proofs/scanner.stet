@@ -33,6 +33,7 @@ spec fn has_recorded(
   to: Int,
 ) -> Bool {
   identical(after.watermarks, before.watermarks)
+    and identical(after.streams, before.streams)
     and (every key: Key { after.window_of(key) == before.window_of(key) })
     and every key: Key {
       every sighting: Sighting {
