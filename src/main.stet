@@ -30,7 +30,7 @@ const exit_no_verdict: u8 = 2
 //
 // The folder is read as one stream, unless there's --partition, as in --partition 'part-{name}-'.
 // Then each partition is a stream, and so is each file that doesn't match. A watermark closes its
-// window only in its own stream.
+// window only in its own stream. The report has a line of counts for each partition.
 data Options {
   commit_log: cli.File,     // the committed keys and their windows
   output_folder: cli.File,  // the files that the pipeline wrote

@@ -765,7 +765,10 @@ test "a partition's files are one stream, even with others between them" with sc
     output("hour=2/part-10-1", "{event}{k2}\"}\n"),
   ]
   expected = CommandResult {
-    stdout: "PASS: 3 committed (3 clean, 0 duplicated, 0 missing, 0 early), 0 uncommitted, 5 files read\n",
+    stdout: "partition 2: 2 files, 2 clean, 0 early\n"
+      + "partition 10: 2 files, 1 clean, 0 early\n"
+      + "no partition: 1 file, 0 clean, 0 early\n"
+      + "PASS: 3 committed (3 clean, 0 duplicated, 0 missing, 0 early), 0 uncommitted, 5 files read\n",
   }
 
   options = model.Options { watermark: json_form, partition: by_task }
@@ -786,6 +789,9 @@ test "only early keys are judged by partition" with scenarios {
     "early {k2} window w1, at part-1-0:1:4, before the watermark at part-1-1:1",
     "early {k3} window w1, at part-01-2:1:4, and no watermark closes its window in partition 01",
     "uncommitted {stranger} at part-01-2:2:4",
+    "partition 0: 1 file, 1 clean, 0 early",
+    "partition 1: 2 files, 0 clean, 1 early",
+    "partition 01: 1 file, 0 clean, 1 early",
     "FAIL: 5 committed (1 clean, 1 duplicated, 1 missing, 2 early), 1 uncommitted, 4 files read",
   ])
   log = [k1, k2, k3, k4, k5].map(key => "{key} w1\n").join("")
@@ -801,6 +807,8 @@ test "a file that doesn't match is a stream by itself" with scenarios {
   ]
   expected = failed([
     "early {k2} window w1, at backfill-2:1:4, and no watermark closes its window in that file",
+    "partition east: 2 files, 1 clean, 0 early",
+    "no partition: 2 files, 1 clean, 1 early",
     "FAIL: 3 committed (2 clean, 0 duplicated, 0 missing, 1 early), 0 uncommitted, 4 files read",
   ])
   options = model.Options { partition: `{name}/` }
@@ -814,4 +822,48 @@ test "a file of a refused kind is still refused with the options" with scenarios
     expect run_command("--watermark '{json_form}' --partition '{by_task}' log out")
       == refused_as_packed(name)
   })
+}
+
+table SampleTask | text: Str {
+  first          | "part-3-"
+  padded         | "part-03-"
+  tenth          | "part-10-"
+  unmatched      | "backfill-"
+}
+
+// Unlike a Piece, each event has a key of its own, so that keys are clean or early.
+type TaskRecord = event(SampleWindow) | watermark(SampleWindow)
+type TaskRecords = List<TaskRecord> where it.size <= 6
+type TaskFiles = List<(SampleTask, TaskRecords)> where it.size <= 8
+
+test "a parallel job matches the model, and --partition clears no key" (job: TaskFiles)
+    with scenarios {
+  var commits = List<model.Commit>(), files = List<model.OutputFile>()
+  for hour, (task, records) in job {
+    var text = ""
+    for record in records {
+      match record {
+        :event(window) => {
+          key = commits.size.hex(32)
+          commits.push(model.Commit { key, window: window.text })
+          text.add("id={key}\n")
+        }
+        :watermark(window) => text.add(json_watermark(window.text))
+      }
+    }
+
+    files.push(output("hour={hour}/{task.text}{hour}", text))
+  }
+
+  whole = model.Options { watermark: json_form }
+  apart = model.Options { ..whole, partition: by_task }
+  options = each(whole, apart)
+  log = commits.map(commit => "{commit.key} {commit.window}\n").join("")
+  expect_audit(log, files, model.audit(commits, files, options), options)
+
+  before = model.audit(commits, files, whole).stdout
+  after = model.audit(commits, files, apart).stdout
+  for commit in commits {
+    if before.contains("early {commit.key}") { expect after.contains("early {commit.key}") }
+  }
 }

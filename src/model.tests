@@ -42,9 +42,41 @@ pub fn audit(
   noun = if files.size == 1 { "file" } else { "files" }
   CommandResult {
     exit_code,
-    stdout: "{findings}{verdict}: {commits.size} committed ({counts.join(", ")}), "
+    stdout: "{findings}{partition_lines(commits, files, lines, options)}{verdict}: {commits.size} committed ({counts.join(", ")}), "
       + "{uncommitted.size} uncommitted, {files.size} {noun} read\n",
   }
+}
+
+fn partition_lines(
+  commits: [Commit],
+  files: [OutputFile],
+  lines: [Line],
+  options: Options,
+) -> Text {
+  if options.partition is none { return "" }
+  of_files = files.map(file => source_of(file, options).partition)
+  var partitions = List<Text?>(), text = ""
+  for partition in of_files {
+    if partition is not none { partitions.push_unique(partition) }
+  }
+
+  if of_files.has(none) { partitions.push(none) }
+  for partition in partitions {
+    text.add(if partition is some(name) { "partition {name}: " } else { "no partition: " })
+    file_count = of_files.count(other => other == partition)
+    text.add(if file_count == 1 { "1 file" } else { "{file_count} files" })
+    printed_here = commits.filter(
+      commit => positions_of(commit.key, lines)
+        .any(position => position.file.partition == partition)
+    )
+    for group in ["clean", "early"] {
+      text.add(", {printed_here.count(commit => group_of(commit, lines) == group)} {group}")
+    }
+
+    text.add("\n")
+  }
+
+  text
 }
 
 // Whether the file is Parquet, Avro, ORC or framed Snappy, or is named as compressed. A folder that

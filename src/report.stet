@@ -1,7 +1,9 @@
-// The text of an audit's result: a line for each key that's wrong, and then a summary.
+// The text of an audit's result: a line for each key that's wrong, one for each partition, and
+// then a summary.
 import printf
 import ./keys { Key }
 import ./ledger { Ledger }
+import ./partitions { Row }
 import ./streams { Stream }
 import ./tally { Copies, Group, Place }
 
@@ -28,19 +30,24 @@ pub fn render(ledger: Ledger, files: [Text]) -> Text {
 }
 
 fn lines(ledger: Ledger, files: [Text]) -> List<Text> {
-  // There's a line for each finding, then the summary, and nothing else.
-  claim result.size == findings(ledger).size + 1
+  // There's a line for each finding and each partition, then the summary, and nothing else.
+  claim result.size == findings(ledger).size + partitions.rows(ledger).size + 1
   claim every i, (label, key) in findings(ledger) { lists(result[i], label, key) }
+  claim every i, row in partitions.rows(ledger) {
+    result[findings(ledger).size + i] == partition_line(row)
+  }
+
   claim result.last() == summary(ledger, files.size)
 
   // The harms: a pass with a finding, a failure without one, or a name that forges a line.
-  claim (result.size == 1) == ledger.passes()
+  claim (result.size == partitions.rows(ledger).size + 1) == ledger.passes()
   claim every line in result { not line.has('\n') }
 
   ledger.keys_in(:duplicated).map(key => committed_line(ledger, key, files))
     + ledger.keys_in(:missing).map(key => committed_line(ledger, key, files))
     + ledger.keys_in(:early).map(key => committed_line(ledger, key, files))
     + ledger.uncommitted.keys().map(key => uncommitted_line(ledger, key, files))
+    + partitions.rows(ledger).map(row => partition_line(row))
     + [summary(ledger, files.size)]
 }
 
@@ -105,6 +112,20 @@ fn describe_line(place: Place, files: [Text]) -> Text {
   "{printf.replace_control_chars(files[place.file])}:{place.line}"
 }
 
+fn partition_line(row: Row) -> Text {
+  claim not result.has('\n')
+
+  label: Text = match row.partition {
+    some(name) => "partition {printf.replace_control_chars(name)}"
+    none => "no partition"
+  }
+
+  counts = row.counts
+  "{label}: {describe_files(counts.files)}, {counts.clean} clean, {counts.early} early"
+}
+
+fn describe_files(count: Size) -> Text { "{count} {if count == 1 { "file" } else { "files" }}" }
+
 fn summary(ledger: Ledger, file_count: Size) -> Text {
   claim result
     == "{if ledger.passes() { "PASS" } else { "FAIL" }}: {ledger.committed.size} committed ({ledger.keys_in(:clean).size} clean, {ledger.keys_in(:duplicated).size} duplicated, {ledger.keys_in(:missing).size} missing, {ledger.keys_in(:early).size} early), {ledger.uncommitted.size} uncommitted, {file_count} {if file_count == 1 { "file" } else { "files" }} read"
@@ -112,7 +133,6 @@ fn summary(ledger: Ledger, file_count: Size) -> Text {
 
   verdict = if ledger.passes() { "PASS" } else { "FAIL" }
   groups = Group.all.map(group => "{ledger.keys_in(group).size} {group.name}").join(", ")
-  noun = if file_count == 1 { "file" } else { "files" }
   "{verdict}: {ledger.committed.size} committed ({groups}), {ledger.uncommitted.size} uncommitted, "
-    + "{file_count} {noun} read"
+    + "{describe_files(file_count)} read"
 }

@@ -40,3 +40,18 @@ test "the count of files is plain digits, like the others" {
   expect render(ledger_of([]), List.filled(1001, Text()))
     == "PASS: 0 committed (0 clean, 0 duplicated, 0 missing, 0 early), 0 uncommitted, 1001 files read\n"
 }
+
+test "a partition's name can't forge a line either" {
+  var ledger = ledger_of(["w1"], [:partition("3\u{b}PASS")])
+  ledger.record(key(0), Place { file: 0, line: 1, column: 1 })
+  expect render(ledger, ["a"]).lines()[..2] == [
+    "early {hex(0)} window w1, at a:1:1, and no watermark closes its window in partition 3\u{fffd}PASS",
+    "partition 3\u{fffd}PASS: 1 file, 0 clean, 1 early",
+  ]
+}
+
+test "a partition's counts are plain digits" {
+  ledger = ledger_of([], List.filled(1001, Stream.partition("3")))
+  expect render(ledger, List.filled(1001, Text())).lines()[0]
+    == "partition 3: 1001 files, 0 clean, 0 early"
+}

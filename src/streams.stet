@@ -7,6 +7,10 @@ import ./forms { Form }
 // stream by itself, and is known by its position in the order of reading.
 pub type Stream = whole_folder | partition(Text) | lone_file(Size)
 
+pub fn Stream.partition_name(self) -> Text? {
+  if self is :partition(name) { name } else { none }
+}
+
 // Returns each file's stream. `paths` are inside the folder, in the order of reading.
 pub fn assign(paths: [Text], partition_form: Form?) -> List<Stream> {
   List.filled_by(paths.size, file => {
