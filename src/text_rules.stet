@@ -1,5 +1,5 @@
 // What the output's text means, in the words of SPEC.md and NOTES.md. Only claims use this.
-import ./forms { Form, Span }
+import ./forms { Form }
 import ./keys { Key }
 import ./streams { Stream }
 
@@ -11,8 +11,8 @@ pub spec fn is_hex_at(line: [u8], at: Int) -> Bool {
 // that --watermark gives, if any.
 pub spec fn watermark_of(form: Form?, line: [u8]) -> Str? {
   if form is some(given) {
-    name = try given.find_name(line)
-    line[name.start..name.end].utf8()
+    (start, end) = try forms.name_in(given, line)
+    line[start..end].utf8()
   } else if line.word_list() is [first, window] and first == "WATERMARK".bytes {
     window.utf8()
   } else {
@@ -25,7 +25,7 @@ pub spec fn watermark_of(form: Form?, line: [u8]) -> Str? {
 pub spec fn is_in_window_name(form: Form?, line: [u8], at: Int) -> Bool {
   watermark_of(form, line) is not none
     and if form is some(given) {
-      given.find_name(line) is some(name) and name.start <= at and at + 32 <= name.end
+      forms.name_in(given, line) is some((start, end)) and start <= at and at + 32 <= end
     }
 }
 
