@@ -22,6 +22,7 @@ pub type Audit {
 }
   claim @scanner.serves(@ledger)
   claim are_in_order(@lines, @files_read, @line_number)
+  claim every line in @lines { @ledger.streams.get(line.file) == line.stream }
   claim has_every_watermark(@ledger, @scanner.form, @lines)
   claim has_every_sighting(@ledger, @scanner.form, @lines)
 
@@ -94,6 +95,43 @@ pub proof fn group_follows_the_text(audit: Audit, key: Key) {
   if audit.ledger.committed.get(key) is some(commit) {
     history_follows_the_text(audit, key, commit.window, commit.tally.history)
   }
+}
+
+// The harm: a key is called clean on the strength of a later watermark, or another stream's.
+pub proof fn clean_key_follows_its_own_watermark(audit: Audit, key: Key) {
+  claim if audit.ledger.committed.get(key) is some(commit) and commit.tally.group() is :clean {
+    every i, line in audit.lines {
+      if any at in 0..line.text.size { keys.is_written_at(key, line.text, at) } {
+        any j, earlier in audit.lines {
+          j < i
+            and audit.ledger.streams[earlier.file] == audit.ledger.streams[line.file]
+            and watermark_of(audit.scanner.form, earlier.text) == commit.window
+        }
+      }
+    }
+  }
+
+  group_follows_the_text(audit, key)
+}
+
+// `whole` and `apart` are audits of the same commits and lines, without --partition and with it.
+pub proof fn partitions_only_make_clean_keys_early(whole: Audit, apart: Audit, key: Key) {
+  require every stream in whole.ledger.streams { stream is :whole_folder }
+  require whole.ledger.window_of(key) == apart.ledger.window_of(key),
+    identical(whole.scanner.form, apart.scanner.form),
+    whole.lines.size == apart.lines.size,
+    every i, line in whole.lines { line.text == apart.lines[i].text }
+  claim whole.ledger.uncommitted.has(key) == apart.ledger.uncommitted.has(key)
+  claim if whole.ledger.committed.get(key) is some(before) {
+    apart.ledger.committed.get(key) is some(after)
+      and (after.tally.group() == before.tally.group()
+        or (before.tally.group() is :clean and after.tally.group() is :early))
+  }
+
+  group_follows_the_text(whole, key)
+  group_follows_the_text(apart, key)
+  uncommitted_follows_the_text(whole, key)
+  uncommitted_follows_the_text(apart, key)
 }
 
 pub proof fn uncommitted_follows_the_text(audit: Audit, key: Key) {

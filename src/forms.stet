@@ -47,9 +47,22 @@ proof fn no_match_stays(form: Form, count: Int, later: Int, text: [u8]) {
   if later > count { no_match_stays(form, count, later - 1, text) }
 }
 
-// Returns none unless the text has the placeholder exactly once, no `*` after it, and something
-// besides those.
+// The text has `{name}` at `at` and nowhere else, no `*` after it, and something besides those.
+spec fn is_form(text: [u8], at: Int) -> Bool {
+  appears_at(text, `{name}`, at)
+    and (every other in 0..text.size { other == at or not appears_at(text, `{name}`, other) })
+    and (every i in at..text.size { text[i] != '*' })
+    and any i, byte in text { byte != '*' and not (at <= i < at + 6) }
+}
+
 pub fn parse(text: [u8]) -> Form? {
+  claim (result is not none) == any at in 0..text.size { is_form(text, at) }
+  claim if result is some(form) {
+    any at in 0..text.size {
+      is_form(text, at) and form.pieces == text[..at].parts('*') and form.ending == text[at + 6..]
+    }
+  }
+
   at = try text.find_bytes(placeholder)
   before = text[..at]
   ending = text[at + placeholder.size..]

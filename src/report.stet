@@ -113,6 +113,9 @@ fn describe_line(place: Place, files: [Text]) -> Text {
 }
 
 fn partition_line(row: Row) -> Text {
+  claim result.ends_with(
+    ": {row.counts.files} {if row.counts.files == 1 { "file" } else { "files" }}, {row.counts.clean} clean, {row.counts.early} early"
+  )
   claim not result.has('\n')
 
   label: Text = match row.partition {
