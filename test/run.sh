@@ -51,6 +51,11 @@ if echo 2> /dev/null > "$odd_name.br"; then
   rm "$odd_name.br"
 fi
 
+# A form is matched as bytes, even if it isn't UTF-8.
+mkdir marked
+printf '\377w1\nid=%s\n' "$key" > marked/part-1
+expect_exit 0 "$PROGRAM" --watermark "$(printf '\377{name}')" log marked
+
 ln -s part-1 outputs/latest
 expect_exit 2 "$PROGRAM" log outputs
 expect_text stderr "latest isn't a regular file"
@@ -62,3 +67,5 @@ expect_text stderr "pipe isn't a regular file"
 
 expect_exit 0 "$PROGRAM" --help
 expect_text stdout usage
+expect_text stdout '--watermark FORM'
+expect_text stdout '--partition FORM'
