@@ -17,13 +17,41 @@ It exits with 0 if all is well, 1 if it found something wrong, and 2 if the audi
 
 ## The input
 - **The commit log** has a line `KEY WINDOW` for each key. A key is 32 hex digits, in either case, and a window is any one word.
-- **The output files** are free text. They're read as one stream, in order of name, with subfolders included and `part-9` before `part-10`. So a watermark also covers the files after its own, and if parallel partitions each write their own watermarks, a key that's early in a later one can pass. Numbers in names are taken as decimal, so names that count in hex, ULIDs and fractions can be read out of order.
+- **The output files** are free text. They're read as one stream, in order of name, with subfolders included and `part-9` before `part-10`. So a watermark also covers the files after its own. If parallel tasks each write their own watermarks, use `--partition`, or a key that's early in a later one can pass. Numbers in names are taken as decimal, so names that count in hex, ULIDs and fractions can be read out of order.
 - **An uncommitted key** is only seen if no other hex digit touches it, so `id=KEY` will do, but `idKEY` and `id%3DKEY` won't, and the audit can pass with those.
-- **A watermark record** is a line `WATERMARK WINDOW`, with nothing else on it. The window's keys belong after it, so a pipeline that writes it as a trailer has every key called early. Each window needs its own, since a later window's doesn't close it.
+- **A watermark record** is a line `WATERMARK WINDOW`, with nothing else on it, unless `--watermark` gives another form. The window's keys belong after it, so a pipeline that writes it as a trailer has every key called early. Each window needs its own, since a later window's doesn't close it.
 
 The commit log and the output files have to stay as they are until the audit ends.
 
 It's meant for thousands of keys, and takes about 3 KB of memory for each. With 10,000 keys, it read 1 GB in 4 seconds. A million keys took 3 GB, and three million were refused.
+
+## A parallel job, with its own watermarks
+Two options, which work alone or together, say how a job writes its watermarks and names its files:
+
+    tmp/audit-once --watermark '"type":"watermark"*"window":"{name}"' --partition 'part-{name}-' \
+      example/commits.txt example/parallel
+
+That finds a key that task 1 wrote too soon, which task 0's watermark would have covered:
+
+    early e5093b7ac1f8462d9b3a8c7d6e5f4012 window 10:05, at hour=2/part-1-1:1:40, before the watermark at hour=2/part-1-1:2
+    partition 0: 2 files, 2 clean, 0 early
+    partition 1: 2 files, 1 clean, 1 early
+    no partition: 1 file, 0 clean, 0 early
+    FAIL: 4 committed (3 clean, 0 duplicated, 0 missing, 1 early), 0 uncommitted, 5 files read
+
+**A form** picks a name out of some text. It needs `{name}` exactly once, no `*` after it, and something besides `{name}` and `*`. A bad form, or an option that's given twice, exits with 2.
+- What comes before `{name}` is split at each `*`. Each piece is found at its first place after the piece before, starting from the text's beginning. No later place is tried.
+- The name starts there, and ends where what follows `{name}` is first found. If nothing follows, it ends with the text.
+- There's no match if something isn't found, or if the name isn't one word. It isn't trimmed, case matters, and there are no escapes.
+
+**`--watermark FORM`** replaces `WATERMARK WINDOW`. A line that matches is a watermark record, and the name is its window, which closes at the end of that line. A committed key anywhere on the line still counts, and an uncommitted one is listed unless it's wholly inside the name.
+
+**An ordinary record that matches the form closes a window too,** and early keys can then pass. `"window":"{name}"` would match every event in the example, so put in the form something that only a watermark has.
+
+**`--partition FORM`** is matched with each file's path inside the folder, subfolders included, and the name is the file's partition. Names are compared exactly, so `3` and `03` differ.
+- Each partition is a stream of its own, even if other files come between its files, and a watermark closes its window in that stream only. A file that doesn't match is still audited, as a stream by itself.
+- Duplicated, missing and uncommitted keys are still judged over the whole folder.
+- Each partition gets a line, also on a pass, that counts its files and the clean and early keys printed in them. The files that don't match are counted together, as `no partition`.
 
 ## Files that are refused
 Keys can't be seen in a compressed or binary file. So if any output file is one of these, the audit names it, prints no report and exits with 2. Unpack it, or convert it to text.
@@ -34,17 +62,21 @@ Keys can't be seen in a compressed or binary file. So if any output file is one 
 Any other file is searched as bytes, including checksum files and logs that a crash left zeros in. **A format outside this list can hide a key,** so a replay in one can pass. An example is zlib data in a file named `part-2.zz`.
 
 ## What's proved, and what's tested
-These are proved, for any lines of output. `src/text_rules.stet` has their exact terms.
+These are proved, for any lines of output, with or without the options. `src/text_rules.stet` has their exact terms.
 - Every committed key is in exactly one group: clean, duplicated, missing or early.
-- A key is duplicated exactly when its digits are at two positions that don't overlap, and missing exactly when they're nowhere. Otherwise it's early exactly when it's printed on a line that doesn't come after a watermark record of its window.
-- A key is uncommitted exactly when it isn't committed and its 32 digits are a whole run of hex digits, outside a watermark record. So no key is both.
+- A key is duplicated exactly when its digits are at two positions that don't overlap, and missing exactly when they're nowhere. Otherwise it's early exactly when it's printed on a line that doesn't come after a watermark record of its window in the same stream.
+- A key is uncommitted exactly when it isn't committed and its 32 digits are a whole run of hex digits, not wholly inside the window's name in a watermark record. So no key is both.
 - The verdict is a pass exactly when every committed key is printed once, after its watermark, and no key is uncommitted.
+- A key is clean only if a watermark of its window comes before it in its own stream.
+- For the same lines, `--partition` changes no key's group, except from clean to early, and the same keys are uncommitted.
 
 These are proved of the rest of the command:
 - A line of the commit log adds the commit that it spells, and no other. It's refused only if it's malformed or gives a key a second window, and a refusal stops the audit.
 - Parsing a key's hex text and printing it back gives the same text in lowercase.
+- A form is valid, and picks a name, exactly as described above. With `--partition`, two files share a stream exactly when the form picks the same name from their paths.
 - There's a verdict only if every file that the folder's listing gave, apart from the commit log, was opened and passed the check for refused kinds, and no read failed. What that check recognizes is only tested.
-- The report has one line for each key that's wrong, which begins with its group and the key, and then a summary with the verdict, the number of keys in each group and the number of files. No name can add a line.
+- The report has one line for each key that's wrong, which begins with its group and the key, then the partitions' lines, and then a summary with the verdict, the number of keys in each group and the number of files. No name can add a line.
+- Without `--partition` there are no partitions' lines. With it, their counts of files, clean keys and early keys add up to the summary's.
 - That report is all that a finished audit prints to standard output. The exit code is then 0 for a pass and 1 otherwise, and it's 2 if the audit was refused.
 
 The proofs rely on Stet's own proofs of its libraries. They say nothing of a run that panics or runs out of memory, which has another exit code. That a key's copies are found in order is checked as the program runs.
@@ -54,7 +86,9 @@ These are only tested:
 - Listing the subfolders, recognizing the commit log among the files, refusing links, and the order of the files.
 - Recognizing a file of a refused kind, by its first bytes or its name.
 - Noticing that the commit log, a file or the folder changed during the audit. The tests make a change before each of the command's file operations. One that keeps a file's size and both its modification and status-change times isn't noticed, as can happen within a tick of the disk's clock or through a memory mapping.
-- The rest of a finding's line: its window, its places and its count of copies.
+- The rest of a finding's line: its window, its places, its count of copies and its partition.
+- Which partition's line a file or a key is counted in, and those lines' names and order.
+- Refusing a bad form or a repeated option on the command line.
 - That valid input gets a verdict at all, and isn't refused as having too many keys.
 
-The tests compare the whole report and the exit code with a plain model's, on generated commit logs and folders. They also fail each disk call in turn, and run the built program on 50,000 keys.
+The tests compare the whole report and the exit code with a plain model's, on generated commit logs and folders, with and without the options. They also fail each disk call in turn, and run the built program on 50,000 keys.
