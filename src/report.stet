@@ -14,6 +14,8 @@ spec fn lists(line: [u8], label: [u8], key: Key) -> Bool {
 
 // The labels and keys that have to be listed, in order.
 spec fn findings(ledger: Ledger) -> [(Str, Key)] {
+  claim result.is_empty() == ledger.passes()
+
   ledger.keys_in(:duplicated).map(key => ("duplicated", key))
     + ledger.keys_in(:missing).map(key => ("missing", key))
     + ledger.keys_in(:early).map(key => ("early", key))
