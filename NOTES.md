@@ -1,7 +1,7 @@
 # Notes
 
 ## Open questions about the spec
-None.
+- Should `--ignore-after` pass over a committed key too? Its ticket says that any run of exactly 32 hex digits straight after a TEXT is in no finding and no count. But then a replay in that field would pass, against rule 2, and so would a key that's printed there too soon and again later, against rule 3. So a committed key counts there, as it does anywhere. A job that repeats a record's key as its trace id still has duplicated keys, and a key that's printed only in that field is clean or early, since a missing key is one that never appears.
 
 ## Rules that must always hold
 1. Every committed key lands in exactly one group: clean, duplicated, missing or early. A key that's both duplicated and early is duplicated.
@@ -13,16 +13,18 @@ None.
 7. A folder with a file of a refused kind, as README.md lists them, never gets a verdict, wherever that file is in it. No other file is refused for its format or its name.
 8. With `--partition`, a key is clean only if a watermark of its window comes before it in its own stream.
 9. Adding `--partition` can only turn clean keys into early ones. The partitions' lines add up to the summary's counts of files, clean keys and early keys.
+10. An uncommitted key that's listed without `--ignore-after` is listed with it, unless each of its places comes straight after a TEXT. Without the option, no place is ignored.
 
 ## Other rules that a user would notice
 - Files are read in order of name, and a watermark also covers the later files of its stream. The folder is one stream, unless there's `--partition FORM`. Then each partition is a stream, and so is each file whose path doesn't match. Only early keys are judged by stream.
 - Numbers in file names are decimal, and each run of digits goes by its value. So `0000000A` is read before `00000009`, and `t-1.5` before `t-1.25`.
 - A commit is a line `KEY WINDOW`, and a watermark record is a line `WATERMARK WINDOW`. With `--watermark FORM`, it's a line that matches the form instead.
-- A form is matched with bytes, so the rest of a line or a path needn't be UTF-8. A form may begin with a dash. A bad form, or an option that's given twice, stops the audit with exit code 2 before anything is read.
+- A form or a TEXT is matched with bytes, so neither it nor the rest of a line or a path need be UTF-8. Either may begin with a dash. A bad form, an empty TEXT, or a second `--watermark` or `--partition` stops the audit with exit code 2 before anything is read.
 - A form's name is one word if it isn't empty and has no space, tab, LF, CR or form feed. It isn't trimmed, so `closed={name}` doesn't match `closed= w1`. A window's name also has to be UTF-8, as in the commit log, while a partition's needn't be, as a file's needn't.
 - A key belongs after its own window's watermark. A later window's watermark doesn't close an earlier window, so where a window's own never comes, its printed keys are early.
-- A committed key occurs wherever its 32 digits do, even inside a longer run of hex digits or overlapping another key. It can't span two lines or two files. A line ends at LF or CR LF, and not at a CR alone.
+- A committed key occurs wherever its 32 digits do, even inside a longer run of hex digits, overlapping another key or straight after a TEXT of `--ignore-after`. It can't span two lines or two files. A line ends at LF or CR LF, and not at a CR alone.
 - An uncommitted key is a run of exactly 32 hex digits, and a longer run is never listed. So an MD5 digest is listed, while a SHA-256 digest, a key that touches another hex digit, and a key that's wholly inside the window's name in a watermark record aren't.
+- With `--ignore-after TEXT`, a place of an uncommitted key is in no finding and no count if what comes before it on its line ends with a TEXT. The key's other places are listed, and the first of them sets its order. A TEXT that ends in a hex digit or holds an LF ignores nothing, since no whole run can come straight after it on a line.
 - A window closes at the end of its first watermark record in a stream, so one of its keys that's anywhere on that line is early. Repeats, and watermarks of windows with no commits, are fine. Window names and the word `WATERMARK` are case-sensitive.
 - In the commit log, blank lines and repeats of a commit are ignored. A malformed line, or a key that's committed to two windows, stops the audit with exit code 2.
 - An empty commit log is valid, and passes if the output has no keys.
