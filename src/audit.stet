@@ -5,6 +5,7 @@ import ./commit_log { CommitLog }
 import ./forms { Form }
 import ./keys { Key }
 import ./ledger { Ledger }
+import ./markers { Markers }
 import ./scanner { Scanner }
 import ./streams { Stream }
 import ./tally { Place, Sighting }
@@ -23,12 +24,12 @@ pub type Audit {
   claim @scanner.serves(@ledger)
   claim are_in_order(@lines, @files_read, @line_number)
   claim every line in @lines { @ledger.streams.get(line.file) == line.stream }
-  claim has_every_watermark(@ledger, @scanner.form, @lines)
-  claim has_every_sighting(@ledger, @scanner.form, @lines)
+  claim has_every_watermark(@ledger, @scanner.markers.watermark, @lines)
+  claim has_every_sighting(@ledger, @scanner.markers, @lines)
 
-pub fn Audit.new(log: CommitLog, watermark_form: Form?, take file_streams: List<Stream>) -> Audit {
+pub fn Audit.new(log: CommitLog, markers: Markers, take file_streams: List<Stream>) -> Audit {
   claim if succeeds {
-    identical(result.scanner.form, watermark_form) and result.ledger.streams == old file_streams
+    identical(result.scanner.markers, markers) and result.ledger.streams == old file_streams
   }
 
   claim if succeeds {
@@ -39,7 +40,7 @@ pub fn Audit.new(log: CommitLog, watermark_form: Form?, take file_streams: List<
     every key: Key { result.ledger.window_of(key) == log.window_of.get(key) }
   }
 
-  Audit { scanner: Scanner.new(log, watermark_form), ledger: Ledger.new(log, file_streams) }
+  Audit { scanner: Scanner.new(log, markers), ledger: Ledger.new(log, file_streams) }
 }
 
 pub fn Audit.add_line(edit self, text: [u8]) {
@@ -59,7 +60,7 @@ pub fn Audit.add_line(edit self, text: [u8]) {
       Line { file: @files_read, number: @line_number, stream: @ledger.streams[@files_read], text },
     ]
   )
-  proof one_more_line(old @ledger, @ledger, @scanner.form, old @lines, Line {
+  proof one_more_line(old @ledger, @ledger, @scanner.markers, old @lines, Line {
     file: @files_read,
     number: @line_number,
     stream: @ledger.streams[@files_read],
@@ -83,7 +84,7 @@ pub proof fn group_follows_the_text(audit: Audit, key: Key) {
     commit.tally.group()
       == if is_printed_twice(key, audit.lines) {
         :duplicated
-      } else if is_printed_early(key, commit.window, audit.scanner.form, audit.lines) {
+      } else if is_printed_early(key, commit.window, audit.scanner.markers.watermark, audit.lines) {
         :early
       } else if is_printed(key, audit.lines) {
         :clean
@@ -105,7 +106,7 @@ pub proof fn clean_key_follows_its_own_watermark(audit: Audit, key: Key) {
         any j, earlier in audit.lines {
           j < i
             and audit.ledger.streams[earlier.file] == audit.ledger.streams[line.file]
-            and watermark_of(audit.scanner.form, earlier.text) == commit.window
+            and watermark_of(audit.scanner.markers.watermark, earlier.text) == commit.window
         }
       }
     }
@@ -118,7 +119,7 @@ pub proof fn clean_key_follows_its_own_watermark(audit: Audit, key: Key) {
 pub proof fn partitions_only_make_clean_keys_early(whole: Audit, apart: Audit, key: Key) {
   require every stream in whole.ledger.streams { stream is :whole_folder }
   require whole.ledger.window_of(key) == apart.ledger.window_of(key),
-    identical(whole.scanner.form, apart.scanner.form),
+    identical(whole.scanner.markers, apart.scanner.markers),
     whole.lines.size == apart.lines.size,
     every i, line in whole.lines { line.text == apart.lines[i].text }
   claim whole.ledger.uncommitted.has(key) == apart.ledger.uncommitted.has(key)
@@ -137,12 +138,12 @@ pub proof fn partitions_only_make_clean_keys_early(whole: Audit, apart: Audit, k
 pub proof fn uncommitted_follows_the_text(audit: Audit, key: Key) {
   claim audit.ledger.uncommitted.has(key)
     == (not audit.ledger.committed.has(key)
-      and is_printed_alone(key, audit.scanner.form, audit.lines))
+      and is_printed_alone(key, audit.scanner.markers, audit.lines))
 
   prove every i, line in audit.lines {
     every at in 0..line.text.size {
       if not audit.ledger.committed.has(key)
-          and occurs_at(key, false, audit.scanner.form, line.text, at) {
+          and occurs_at(key, false, audit.scanner.markers, line.text, at) {
         audit.ledger.uncommitted.has(key)
       }
     }
@@ -158,11 +159,11 @@ pub proof fn uncommitted_follows_the_text(audit: Audit, key: Key) {
 // The audit passes exactly when the pipeline kept its promise.
 pub proof fn verdict_follows_the_text(audit: Audit) {
   claim audit.ledger.passes() == every key: Key {
-    is_as_promised(key, audit.ledger.window_of(key), audit.scanner.form, audit.lines)
+    is_as_promised(key, audit.ledger.window_of(key), audit.scanner.markers, audit.lines)
   }
 
   prove every key: Key {
-    is_as_promised(key, audit.ledger.window_of(key), audit.scanner.form, audit.lines)
+    is_as_promised(key, audit.ledger.window_of(key), audit.scanner.markers, audit.lines)
       == (not audit.ledger.uncommitted.has(key)
         and if audit.ledger.committed.get(key) is some(commit) { commit.tally.group() is :clean })
   } by {

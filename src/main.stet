@@ -1,4 +1,5 @@
-// audit-once [--watermark FORM] [--partition FORM] COMMIT_LOG OUTPUT_FOLDER
+// audit-once [--watermark FORM] [--partition FORM] [--ignore-after TEXT]... COMMIT_LOG
+// OUTPUT_FOLDER
 import cli
 import io
 import system
@@ -9,6 +10,7 @@ import ./file_version
 import ./forms { Form }
 import ./key_search
 import ./keys { Key }
+import ./markers { Markers }
 import ./outputs
 import ./report
 import ./streams
@@ -31,28 +33,43 @@ const exit_no_verdict: u8 = 2
 // The folder is read as one stream, unless there's --partition, as in --partition 'part-{name}-'.
 // Then each partition is a stream, and so is each file that doesn't match. A watermark closes its
 // window only in its own stream. The report has a line of counts for each partition.
+//
+// To keep other ids of 32 hex digits from being listed as uncommitted, give the text before them,
+// as in --ignore-after '"trace":"', once for each field. A TEXT is plain text, case matters, and
+// nothing may come between it and the id. A committed key still counts there.
 data Options {
-  commit_log: cli.File,     // the committed keys and their windows
+  commit_log: cli.File,  // the committed keys and their windows
   output_folder: cli.File,  // the files that the pipeline wrote
   watermark: cli.AnyText?,  // any line that matches closes the named window, in place of WATERMARK
   partition: cli.AnyText?,  // a file's path names its partition, which needs its own watermarks
+  ignore_after: List<cli.AnyText>,  // an uncommitted id straight after TEXT isn't listed
 }
   where watermark is none or form_of(watermark) is not none,
     "--watermark needs \{name} exactly once, no * after it, and something besides \{name} and *",
     partition is none or form_of(partition) is not none,
-    "--partition needs \{name} exactly once, no * after it, and something besides \{name} and *"
+    "--partition needs \{name} exactly once, no * after it, and something besides \{name} and *",
+    ignore_after.all(given => not given.text().is_empty()),
+    "--ignore-after needs a TEXT that isn't empty"
 
 Options is cli.Cli {
   commit_log as "COMMIT_LOG",
   output_folder as "OUTPUT_FOLDER",
   watermark as "--watermark FORM",
-  partition as "--partition FORM"
+  partition as "--partition FORM",
+  ignore_after as "--ignore-after TEXT"
 }
 
 // An AnyText may begin with a dash, as a form may.
 fn form_of(option: cli.AnyText?) -> Form? {
   given = try option
   forms.parse(system.raw_name_bytes(given.text()))
+}
+
+fn markers_of(options: Options) -> Markers {
+  Markers {
+    watermark: form_of(options.watermark),
+    ignore_after: options.ignore_after.map(given => system.raw_name_bytes(given.text())),
+  }
 }
 
 data BadCommit { line: Int, problem: commit_log.Problem }
@@ -77,8 +94,8 @@ fn read_commit_log(path: Path) -> CommitLog {
   log
 }
 
-fn scan_files(log: CommitLog, files: [io.WalkEntry], watermark: Form?, partition: Form?) -> Audit {
-  claim if succeeds { identical(result.scanner.form, watermark) }
+fn scan_files(log: CommitLog, files: [io.WalkEntry], markers: Markers, partition: Form?) -> Audit {
+  claim if succeeds { identical(result.scanner.markers, markers) }
   claim if succeeds {
     result.ledger.streams == streams.assign(files.map(file => file.name), partition)
   }
@@ -118,7 +135,7 @@ fn scan_files(log: CommitLog, files: [io.WalkEntry], watermark: Form?, partition
     encoding.check_searchable.calls.size == files.size and encoding.check_searchable never failed
   }
 
-  var progress = Audit.new(log, watermark, streams.assign(files.map(file => file.name), partition))
+  var progress = Audit.new(log, markers, streams.assign(files.map(file => file.name), partition))
   for entry in files {
     file = io.open(entry.path)
     encoding.check_searchable(file, entry.name)
@@ -130,7 +147,7 @@ fn scan_files(log: CommitLog, files: [io.WalkEntry], watermark: Form?, partition
 }
 
 // Prints the report, and returns whether the audit passed.
-fn run_audit(log_path: Path, folder: Path, watermark: Form?, partition: Form?) -> Bool {
+fn run_audit(log_path: Path, folder: Path, markers: Markers, partition: Form?) -> Bool {
   // All that's printed is the report of the scan, and the result is that scan's verdict.
   claim if succeeds {
     any scan_files returned scan {
@@ -147,7 +164,7 @@ fn run_audit(log_path: Path, folder: Path, watermark: Form?, partition: Form?) -
   }
 
   claim before scan_files(_, _, one, other) {
-    identical(one, watermark) and identical(other, partition)
+    identical(one, markers) and identical(other, partition)
   }
 
   claim before scan_files { outputs.versions_of returned _ }
@@ -165,7 +182,7 @@ fn run_audit(log_path: Path, folder: Path, watermark: Form?, partition: Form?) -
   log = read_commit_log(log_path)
   files = outputs.list(folder, log_path)
   versions = outputs.versions_of(files)
-  found = scan_files(log, files, watermark, partition).ledger
+  found = scan_files(log, files, markers, partition).ledger
   if file_version.of(log_path) != log_version { fail CommitLogChanged {} }
   outputs.check_unchanged(folder, log_path, versions)
   io.write_stdout(report.render(found, files.map(file => file.name)))
@@ -180,14 +197,16 @@ fn main() -> u8 {
   claim if run_audit failed _ { result == 2 }
   claim never uses Stdout except [run_audit, cli.read, cli.report]
 
-  // A valid command line always leads to one audit, of the paths and forms that it gives.
+  // A valid command line always leads to one audit, of the paths, forms and texts that it gives.
   claim cli.read<Options> called
   claim if cli.read<Options> returned _ { run_audit.calls.size == 1 }
-  claim before run_audit(log_path, folder, watermark, partition) {
+  claim before run_audit(log_path, folder, markers, partition) {
     any cli.read<Options> returned options {
       log_path == options.commit_log.path()
         and folder == options.output_folder.path()
-        and identical(watermark, form_of(options.watermark))
+        and identical(markers.watermark, form_of(options.watermark))
+        and markers.ignore_after
+          == options.ignore_after.map(given => system.raw_name_bytes(given.text()))
         and identical(partition, form_of(options.partition))
     }
   }
@@ -196,7 +215,7 @@ fn main() -> u8 {
   passed = run_audit(
     options.commit_log.path(),
     options.output_folder.path(),
-    form_of(options.watermark),
+    markers_of(options),
     form_of(options.partition),
   ) catch e {
     message: LogLine = match e {

@@ -5,7 +5,7 @@ import server/scenarios { CommandResult }
 
 pub data Commit { key: Text, window: Text }
 pub data OutputFile { name: Text, text: Text }
-pub data Options { watermark: Text? = none, partition: Text? = none }
+pub data Options { watermark: Text? = none, partition: Text? = none, ignore_after: List<Text> = [] }
 
 // `offset` counts from the start of all the output, and `name` is `file:line`. `window` is the one
 // that the line closes, in the stream of `file`.

@@ -6,6 +6,7 @@ import ./forms { Form, Span }
 import ./key_search { KeySearch }
 import ./keys { Key }
 import ./ledger { Ledger }
+import ./markers { Markers }
 import ./streams { Stream }
 import ./tally { Place, Sighting }
 import ./text_rules { is_hex_at, is_in_window_name, occurs_at, watermark_of }
@@ -13,8 +14,7 @@ import ./text_rules { is_hex_at, is_in_window_name, occurs_at, watermark_of }
 const hex_digits = ascii_set("0123456789abcdefABCDEF")
 const watermark_word = "WATERMARK"
 
-// Without a form, a watermark record is a line `WATERMARK WINDOW`.
-pub type Scanner { search: KeySearch, pub readonly form: Form? }
+pub type Scanner { search: KeySearch, pub readonly markers: Markers }
 
 pub spec fn Scanner.serves(self, ledger: Ledger) -> Bool {
   every key: Key {
@@ -24,7 +24,7 @@ pub spec fn Scanner.serves(self, ledger: Ledger) -> Bool {
 
 // The line has this sighting of the key, given the commits and the watermarks in the ledger.
 pub spec fn shows(
-  form: Form?,
+  markers: Markers,
   line: [u8],
   start: Place,
   ledger: Ledger,
@@ -36,20 +36,20 @@ pub spec fn shows(
     and occurs_at(
       key,
       ledger.window_of(key) is not none,
-      form,
+      markers,
       line,
       sighting.place.column - start.column,
     )
     and sighting.is_before_watermark == ledger.awaits_watermark(key, start.file)
 }
 
-pub fn Scanner.new(log: CommitLog, form: Form?) -> Scanner {
-  claim if succeeds { identical(result.form, form) }
+pub fn Scanner.new(log: CommitLog, markers: Markers) -> Scanner {
+  claim if succeeds { identical(result.markers, markers) }
   claim if succeeds {
     every key: Key { result.search.wanted.has(key) == log.window_of.has(key) }
   }
 
-  Scanner { search: KeySearch.new(log.window_of.keys()), form }
+  Scanner { search: KeySearch.new(log.window_of.keys()), markers }
 }
 
 // `start` is the place of the line's first byte. Lines have to be scanned in order.
@@ -64,7 +64,7 @@ pub fn Scanner.scan_line(self, line: [u8], start: Place, edit ledger: Ledger) {
     every sighting: Sighting {
       ledger.has_seen(key, sighting)
         == ((old ledger).has_seen(key, sighting)
-          or shows(@form, line, start, old ledger, key, sighting))
+          or shows(@markers, line, start, old ledger, key, sighting))
     }
   }
 
@@ -74,7 +74,7 @@ pub fn Scanner.scan_line(self, line: [u8], start: Place, edit ledger: Ledger) {
       ledger.watermark(stream, window)
         == if (old ledger).watermark(stream, window) is none
             and stream == ledger.streams[start.file]
-            and watermark_of(@form, line) == window {
+            and watermark_of(@markers.watermark, line) == window {
               start
             } else {
               (old ledger).watermark(stream, window)
@@ -82,15 +82,15 @@ pub fn Scanner.scan_line(self, line: [u8], start: Place, edit ledger: Ledger) {
     }
   }
 
-  watermark = watermark_in(@form, line)
+  watermark = watermark_in(@markers.watermark, line)
   var from: Size = 0
   while next_long_run(line, from) is some(run) {
     // The ledger has gained just the keys that start before `from`.
-    invariant has_recorded(old ledger, ledger, @form, line, start, 0, from)
+    invariant has_recorded(old ledger, ledger, @markers, line, start, 0, from)
 
     spec before = ledger
     @scan_run(line, start, run, watermark?.name, edit ledger)
-    proof recorded_more(old ledger, before, ledger, @form, line, start, from, run.start, run.end)
+    proof recorded_more(old ledger, before, ledger, @markers, line, start, from, run.start, run.end)
     from = run.end
   }
 
@@ -107,24 +107,28 @@ fn Scanner.scan_run(
 ) {
   proved require @serves(ledger),
     is_long_run(line, run),
-    is_name_of_window(window_name, @form, line)
-  claim has_recorded(old ledger, ledger, @form, line, start, run.start, run.end)
+    is_name_of_window(window_name, @markers.watermark, line)
+  claim has_recorded(old ledger, ledger, @markers, line, start, run.start, run.end)
 
-  // Neither a longer run, such as a SHA-256 digest, nor a window's name is an uncommitted key.
+  // A longer run, such as a SHA-256 digest, isn't an uncommitted key, and nor is a window's name or
+  // an ignored id. A committed key counts even there, or a replay could pass.
   digits = line[run.start..run.end]
   if keys.parse(digits) is some(key) {
     proof short_run_has_one_key(line, run, key)
     is_in_name = window_name is some(name) and name.start <= run.start and run.end <= name.end
-    if not is_in_name or ledger.committed.has(key) { ledger.record(key, shifted(start, run.start)) }
+    is_ignored = @markers.ignore_after.any(text => line[..run.start].ends_with(text))
+    if not (is_in_name or is_ignored) or ledger.committed.has(key) {
+      ledger.record(key, shifted(start, run.start))
+    }
 
     return
   }
 
   // One key mustn't hide another that overlaps it. The tally drops a key's overlaps with itself.
-  proof longer_run_has_committed_keys(@form, line, run)
+  proof longer_run_has_committed_keys(@markers, line, run)
   var from: Size = 0
   while @search.find(digits, from) is some(found) {
-    invariant has_recorded(old ledger, ledger, @form, line, start, run.start, run.start + from)
+    invariant has_recorded(old ledger, ledger, @markers, line, start, run.start, run.start + from)
 
     spec at = run.start + found.at
     prove keys.is_written_at(found.key, line, at)
@@ -136,7 +140,7 @@ fn Scanner.scan_run(
 
     prove every other in run.start + from..=at {
       every key: Key {
-        occurs_at(key, (old ledger).window_of(key) is not none, @form, line, other)
+        occurs_at(key, (old ledger).window_of(key) is not none, @markers, line, other)
           == (other == at and key == found.key)
       }
     }

@@ -6,7 +6,7 @@ const stranger = "99999999999999999999999999999999"
 fn scanned(committed: [Str], output: [u8]) -> Ledger {
   var log = CommitLog.new()
   for key in committed { log.add_line("{key} w1") }
-  scanner = Scanner.new(log, none)
+  scanner = Scanner.new(log, Markers {})
   var ledger = Ledger.new(log, [:whole_folder])
   for index, line in output.split('\n').list() {
     scanner.scan_line(line, Place { file: 0, line: index + 1, column: 1 }, edit ledger)
@@ -49,7 +49,7 @@ test "a key in its own watermark record is early" {
   var log = CommitLog.new()
   log.add_line("{a} {a}")
   var ledger = Ledger.new(log, [:whole_folder])
-  Scanner.new(log, none)
+  Scanner.new(log, Markers {})
     .scan_line("WATERMARK {a}", Place { file: 0, line: 1, column: 1 }, edit ledger)
   expect ledger.keys_in(:early).size == 1
 }

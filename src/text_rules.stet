@@ -1,6 +1,7 @@
 // What the output's text means, in the words of SPEC.md and NOTES.md. Only claims use this.
 import ./forms { Form }
 import ./keys { Key }
+import ./markers { Markers }
 import ./streams { Stream }
 
 pub spec fn is_hex_at(line: [u8], at: Int) -> Bool {
@@ -29,14 +30,20 @@ pub spec fn is_in_window_name(form: Form?, line: [u8], at: Int) -> Bool {
     }
 }
 
+// One of the texts is on the line, and ends just before `at`.
+pub spec fn is_straight_after(texts: [List<u8>], line: [u8], at: Int) -> Bool {
+  any text in texts { appears_at(line, text, at - text.size) }
+}
+
 // A committed key occurs wherever its digits do. Any other has to be a whole run of hex digits,
-// and not wholly inside a window's name.
-pub spec fn occurs_at(key: Key, is_committed: Bool, form: Form?, line: [u8], at: Int) -> Bool {
+// not wholly inside a window's name, and not straight after a TEXT of --ignore-after.
+pub spec fn occurs_at(key: Key, is_committed: Bool, markers: Markers, line: [u8], at: Int) -> Bool {
   keys.is_written_at(key, line, at)
     and (is_committed
       or (not is_hex_at(line, at - 1)
         and not is_hex_at(line, at + 32)
-        and not is_in_window_name(form, line, at)))
+        and not is_in_window_name(markers.watermark, line, at)
+        and not is_straight_after(markers.ignore_after, line, at)))
 }
 
 // One line of the output, without its line ending. Its file and number are as in a Place.
@@ -78,18 +85,18 @@ pub spec fn is_printed_early(key: Key, window: Str, form: Form?, lines: [Line]) 
 }
 
 // The key is printed in a way that would be reported if it weren't committed.
-pub spec fn is_printed_alone(key: Key, form: Form?, lines: [Line]) -> Bool {
+pub spec fn is_printed_alone(key: Key, markers: Markers, lines: [Line]) -> Bool {
   any line in lines {
-    any at in 0..line.text.size { occurs_at(key, false, form, line.text, at) }
+    any at in 0..line.text.size { occurs_at(key, false, markers, line.text, at) }
   }
 }
 
 // `window` is the one that the key is committed to, if any.
-pub spec fn is_as_promised(key: Key, window: Text?, form: Form?, lines: [Line]) -> Bool {
+pub spec fn is_as_promised(key: Key, window: Text?, markers: Markers, lines: [Line]) -> Bool {
   match window {
     some(name) => is_printed(key, lines)
       and not is_printed_twice(key, lines)
-      and not is_printed_early(key, name, form, lines)
-    none => not is_printed_alone(key, form, lines)
+      and not is_printed_early(key, name, markers.watermark, lines)
+    none => not is_printed_alone(key, markers, lines)
   }
 }

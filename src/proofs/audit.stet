@@ -19,16 +19,17 @@ spec fn is_on_line(
   sighting: Sighting,
   key: Key,
   window: Text?,
-  form: Form?,
+  markers: Markers,
   lines: [Line],
   index: Int,
 ) -> Bool {
   0 <= index < lines.size
     and sighting.place.file == lines[index].file
     and sighting.place.line == lines[index].number
-    and occurs_at(key, window is not none, form, lines[index].text, sighting.place.column - 1)
+    and occurs_at(key, window is not none, markers, lines[index].text, sighting.place.column - 1)
     and sighting.is_before_watermark
-      == (window is some(name) and not is_closed(name, lines[index].stream, form, lines, index))
+      == (window is some(name)
+        and not is_closed(name, lines[index].stream, markers.watermark, lines, index))
 }
 
 spec fn has_every_watermark(ledger: Ledger, form: Form?, lines: [Line]) -> Bool {
@@ -40,26 +41,27 @@ spec fn has_every_watermark(ledger: Ledger, form: Form?, lines: [Line]) -> Bool 
   }
 }
 
-spec fn has_every_sighting(ledger: Ledger, form: Form?, lines: [Line]) -> Bool {
+spec fn has_every_sighting(ledger: Ledger, markers: Markers, lines: [Line]) -> Bool {
   every key: Key {
     every sighting: Sighting {
       ledger.has_seen(key, sighting) == any index in 0..lines.size {
-        is_on_line(sighting, key, ledger.window_of(key), form, lines, index)
+        is_on_line(sighting, key, ledger.window_of(key), markers, lines, index)
       }
     }
   }
 }
 
-proof fn one_more_line(before: Ledger, after: Ledger, form: Form?, lines: [Line], line: Line) {
-  require has_every_sighting(before, form, lines)
-  require has_every_watermark(before, form, lines), before.streams.get(line.file) == line.stream
+proof fn one_more_line(before: Ledger, after: Ledger, markers: Markers, lines: [Line], line: Line) {
+  require has_every_sighting(before, markers, lines)
+  require has_every_watermark(before, markers.watermark, lines),
+    before.streams.get(line.file) == line.stream
   require every key: Key { after.window_of(key) == before.window_of(key) }
   require every key: Key {
     every sighting: Sighting {
       after.has_seen(key, sighting)
         == (before.has_seen(key, sighting)
           or scanner.shows(
-            form,
+            markers,
             line.text,
             Place { file: line.file, line: line.number, column: 1 },
             before,
@@ -69,18 +71,18 @@ proof fn one_more_line(before: Ledger, after: Ledger, form: Form?, lines: [Line]
     }
   }
 
-  claim has_every_sighting(after, form, lines + [line])
+  claim has_every_sighting(after, markers, lines + [line])
 
   prove every key: Key {
     every sighting: Sighting {
       after.has_seen(key, sighting) == any index in 0..lines.size + 1 {
-        is_on_line(sighting, key, before.window_of(key), form, lines + [line], index)
+        is_on_line(sighting, key, before.window_of(key), markers, lines + [line], index)
       }
     }
   } by {
-    prove is_on_line(sighting, key, before.window_of(key), form, lines + [line], lines.size)
+    prove is_on_line(sighting, key, before.window_of(key), markers, lines + [line], lines.size)
       == scanner.shows(
-        form,
+        markers,
         line.text,
         Place { file: line.file, line: line.number, column: 1 },
         before,
@@ -98,7 +100,7 @@ spec fn sighting_at(audit: Audit, key: Key, index: Int, at: Int) -> Sighting {
   Sighting {
     place: Place { file: line.file, line: line.number, column: at + 1 },
     is_before_watermark: audit.ledger.window_of(key) is some(name)
-      and not is_closed(name, line.stream, audit.scanner.form, audit.lines, index),
+      and not is_closed(name, line.stream, audit.scanner.markers.watermark, audit.lines, index),
   }
 }
 
@@ -107,7 +109,7 @@ proof fn is_seen(audit: Audit, key: Key, index: Int, at: Int) {
   claim if occurs_at(
     key,
     audit.ledger.committed.has(key),
-    audit.scanner.form,
+    audit.scanner.markers,
     audit.lines[index].text,
     at,
   ) {
@@ -120,13 +122,13 @@ proof fn history_follows_the_text(audit: Audit, key: Key, window: Text, history:
     and commit.window == window
     and commit.tally.history == history
   claim is_printed(key, audit.lines) == not history.is_empty()
-  claim is_printed_early(key, window, audit.scanner.form, audit.lines)
+  claim is_printed_early(key, window, audit.scanner.markers.watermark, audit.lines)
     == any seen in history { seen.is_before_watermark }
   claim is_printed_twice(key, audit.lines) == tally.has_two_apart(history)
 
   prove every seen in history {
     any index in 0..audit.lines.size {
-      is_on_line(seen, key, window, audit.scanner.form, audit.lines, index)
+      is_on_line(seen, key, window, audit.scanner.markers, audit.lines, index)
     }
   }
 

@@ -26,7 +26,7 @@ spec fn has_no_key(line: [u8], from: Int, to: Int) -> Bool {
 spec fn has_recorded(
   before: Ledger,
   after: Ledger,
-  form: Form?,
+  markers: Markers,
   line: [u8],
   start: Place,
   from: Int,
@@ -40,7 +40,7 @@ spec fn has_recorded(
         after.has_seen(key, sighting)
           == (before.has_seen(key, sighting)
             or (from <= sighting.place.column - start.column < to
-              and shows(form, line, start, before, key, sighting)))
+              and shows(markers, line, start, before, key, sighting)))
       }
     }
 }
@@ -49,7 +49,7 @@ proof fn recorded_more(
   first: Ledger,
   second: Ledger,
   third: Ledger,
-  form: Form?,
+  markers: Markers,
   line: [u8],
   start: Place,
   done: Int,
@@ -57,9 +57,9 @@ proof fn recorded_more(
   to: Int,
 ) {
   require 0 <= done <= from <= to, has_no_key(line, done, from)
-  require has_recorded(first, second, form, line, start, 0, done),
-    has_recorded(second, third, form, line, start, from, to)
-  claim has_recorded(first, third, form, line, start, 0, to)
+  require has_recorded(first, second, markers, line, start, 0, done),
+    has_recorded(second, third, markers, line, start, from, to)
+  claim has_recorded(first, third, markers, line, start, 0, to)
 }
 
 proof fn short_run_has_one_key(line: [u8], run: Run, key: Key) {
@@ -78,11 +78,11 @@ proof fn short_run_has_one_key(line: [u8], run: Run, key: Key) {
   }
 }
 
-proof fn longer_run_has_committed_keys(form: Form?, line: [u8], run: Run) {
+proof fn longer_run_has_committed_keys(markers: Markers, line: [u8], run: Run) {
   require is_long_run(line, run), keys.parse(line[run.start..run.end]) is none
   claim every at in run.start..run.end {
     every key: Key {
-      not occurs_at(key, false, form, line, at)
+      not occurs_at(key, false, markers, line, at)
         and keys.is_written_at(key, line, at)
           == keys.is_written_at(key, line[run.start..run.end], at - run.start)
     }
