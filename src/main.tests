@@ -439,6 +439,19 @@ table SamplePartitionForm | text: Str {
   number                  | `*-{name}`
 }
 
+// Each is found before some of the drawn keys. The last two begin inside an earlier key.
+table SampleIgnoredText | text: Str {
+  space                 | " "
+  two_spaces            | "  "
+  accent                | "é"
+  watermark             | "WATERMARK "
+  hex_digits            | "ab"
+  after_nines           | "99 "
+  after_upper           | "B "
+}
+
+type SampleIgnoredTexts = List<SampleIgnoredText> where it.size <= 3
+
 // Generated outputs join these with nothing between them, so keys touch, overlap and form by
 // accident.
 type Piece =
@@ -481,6 +494,7 @@ test "the whole report and the exit code match a plain model" (
   contents: List<(SampleName, List<Piece>)>,
   watermark: SampleWatermarkForm?,
   partition: SamplePartitionForm?,
+  ignore_after: SampleIgnoredTexts,
 ) with scenarios {
   // A key that comes again repeats its first commit, in uppercase.
   var log = "", commits = List<model.Commit>()
@@ -499,8 +513,13 @@ test "the whole report and the exit code match a plain model" (
   })
 
   // Each folder is audited with and without the options.
-  options =
-    each(model.Options {}, model.Options { watermark: watermark?.text, partition: partition?.text })
+  with_forms = model.Options { watermark: watermark?.text, partition: partition?.text }
+  with_all = model.Options {
+    ..with_forms,
+    ignore_after: ignore_after.map(sample => copy sample.text),
+  }
+
+  options = each(model.Options {}, with_forms, with_all)
   expect_audit(log, files, model.audit(commits, files, options), options)
 }
 
@@ -993,4 +1012,38 @@ test "an empty text to ignore after gives no verdict" with scenarios {
       and result.stdout == ""
       and result.stderr.contains("--ignore-after")
   })
+}
+
+// One label ends another, and two differ only in case.
+table SampleLabel | text: Str {
+  id              | "id="
+  trace           | "trace="
+  upper           | "TRACE="
+  longer          | "retrace="
+  spaced          | "trace= "
+  starred         | "t*="
+}
+
+type Fields = List<(SampleLabel, SampleKey)> where it.size <= 4
+type LabeledRecords = List<Fields> where it.size <= 6
+type SampleLabels = List<SampleLabel> where it.size <= 3
+
+// Unlike a Piece, each id here is a whole run, so that many are ignored and many are listed.
+test "labeled ids match the model, and --ignore-after changes only uncommitted findings" (
+  records: LabeledRecords,
+  ignored: SampleLabels,
+) with scenarios {
+  var lines =
+    records.map(fields => fields.map(((label, key)) => "{label.text}{key.text}").join(" "))
+  lines.insert(lines.size / 2, "WATERMARK w1")
+  files = [output("part-1", lines.join("\n"))]
+  commits = [SampleKey.plain, :zeros].map(key => model.Commit { key: key.text, window: "w1" })
+  options = ignoring(ignored.map(label => copy label.text))
+  expected = model.audit(commits, files, options)
+  expect_audit(commits.map(commit => "{commit.key} w1\n").join(""), files, expected, options)
+
+  before = model.audit(commits, files).stdout.lines()
+  for line in before[..before.size - 1] {
+    if not line.starts_with("uncommitted") { expect expected.stdout.lines().has(line) }
+  }
 }

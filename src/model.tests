@@ -35,7 +35,7 @@ pub fn audit(
     }
   }
 
-  uncommitted = uncommitted_in(lines, commits)
+  uncommitted = uncommitted_in(lines, commits, options.ignore_after)
   for key, positions in uncommitted { findings.add("uncommitted {key} {describe(positions)}\n") }
 
   (verdict, exit_code) = if findings.is_empty() { ("PASS", 0) } else { ("FAIL", 1) }
@@ -220,7 +220,23 @@ fn describe(positions: [Position]) -> Text {
   "at {copies.first_items(2).join(" and ")}{more}"
 }
 
-fn uncommitted_in(lines: [Line], commits: [Commit]) -> Map<Text, List<Position>> {
+// The offset that follows each place in the line where one of the texts is found.
+fn ends_of(texts: [Text], line: [u8]) -> Set<Int> {
+  var ends = Set<Int>()
+  for text in texts {
+    for at in 0..line.size {
+      if line[at..].starts_with(text) { ends.add(at + text.size) }
+    }
+  }
+
+  ends
+}
+
+fn uncommitted_in(
+  lines: [Line],
+  commits: [Commit],
+  ignore_after: [Text],
+) -> Map<Text, List<Position>> {
   var found = Map<Text, List<Position>>()
   for line in lines {
     var only_hex = ""
@@ -228,10 +244,14 @@ fn uncommitted_in(lines: [Line], commits: [Commit]) -> Map<Text, List<Position>>
       only_hex.push(if c is '0'..='9' | 'a'..='f' { c } else { ' ' })
     }
 
+    ignored = ends_of(ignore_after, line.text)
     var at = 0
     for run in only_hex.split(' ') {
       is_in_name = line.window is some(name) and name.at <= at <= name.at + name.text.size - 32
-      if run.size == 32 and not is_in_name and not commits.any(commit => commit.key == run) {
+      if run.size == 32
+          and not is_in_name
+          and not ignored.has(at)
+          and not commits.any(commit => commit.key == run) {
         found.get_or_insert(run, []).push(line.position(at))
       }
 
