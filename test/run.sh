@@ -56,6 +56,11 @@ mkdir marked
 printf '\377w1\nid=%s\n' "$key" > marked/part-1
 expect_exit 0 "$PROGRAM" --watermark "$(printf '\377{name}')" log marked
 
+# So is a text to ignore after, which has to be the very same bytes.
+printf 'WATERMARK w1\nid=%s \377%032d\n' "$key" 0 > marked/part-1
+expect_exit 0 "$PROGRAM" --ignore-after "$(printf '\377')" log marked
+expect_exit 1 "$PROGRAM" --ignore-after "$(printf '\376')" log marked
+
 ln -s part-1 outputs/latest
 expect_exit 2 "$PROGRAM" log outputs
 expect_text stderr "latest isn't a regular file"
@@ -69,3 +74,4 @@ expect_exit 0 "$PROGRAM" --help
 expect_text stdout usage
 expect_text stdout '--watermark FORM'
 expect_text stdout '--partition FORM'
+expect_text stdout '--ignore-after TEXT'
