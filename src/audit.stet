@@ -11,7 +11,7 @@ import ./streams { Stream }
 import ./tally { Place, Sighting }
 import ./text_rules {
   Line, is_as_promised, is_closed, is_printed, is_printed_alone, is_printed_early, is_printed_twice,
-  occurs_at, watermark_of,
+  is_straight_after, occurs_at, watermark_of,
 }
 
 pub type Audit {
@@ -133,6 +133,35 @@ pub proof fn partitions_only_make_clean_keys_early(whole: Audit, apart: Audit, k
   group_follows_the_text(apart, key)
   uncommitted_follows_the_text(whole, key)
   uncommitted_follows_the_text(apart, key)
+}
+
+// `plain` and `ignoring` are audits of the same commits and lines, without --ignore-after and with
+// it.
+pub proof fn ignoring_hides_only_other_ids(plain: Audit, ignoring: Audit, key: Key) {
+  require plain.scanner.markers.ignore_after.is_empty()
+  require plain.ledger.window_of(key) == ignoring.ledger.window_of(key),
+    identical(plain.scanner.markers.watermark, ignoring.scanner.markers.watermark),
+    plain.lines == ignoring.lines
+
+  // The harm: the option hides a key that was lost, replayed or written too soon.
+  claim if plain.ledger.committed.get(key) is some(before) {
+    ignoring.ledger.committed.get(key) is some(after)
+      and after.tally.group() == before.tally.group()
+  }
+
+  // An uncommitted key is still listed, unless each of its places comes straight after a TEXT.
+  claim ignoring.ledger.uncommitted.has(key)
+    == (plain.ledger.uncommitted.has(key) and any line in plain.lines {
+      any at in 0..line.text.size {
+        occurs_at(key, false, plain.scanner.markers, line.text, at)
+          and not is_straight_after(ignoring.scanner.markers.ignore_after, line.text, at)
+      }
+    })
+
+  group_follows_the_text(plain, key)
+  group_follows_the_text(ignoring, key)
+  uncommitted_follows_the_text(plain, key)
+  uncommitted_follows_the_text(ignoring, key)
 }
 
 pub proof fn uncommitted_follows_the_text(audit: Audit, key: Key) {

@@ -1,5 +1,4 @@
-// audit-once [--watermark FORM] [--partition FORM] [--ignore-after TEXT]... COMMIT_LOG
-// OUTPUT_FOLDER
+// audit-once [--watermark FORM] [--partition FORM] [--ignore-after TEXT]... COMMIT_LOG FOLDER
 import cli
 import io
 import system
