@@ -132,7 +132,7 @@ pub proof fn partitions_only_make_clean_keys_early(whole: Audit, apart: Audit, k
   group_follows_the_text(whole, key)
   group_follows_the_text(apart, key)
   uncommitted_follows_the_text(whole, key)
-  uncommitted_follows_the_text(apart, key)
+  uncommitted_follows_the_text(apart, key)  // Neither depends on the streams.
 }
 
 // `plain` and `ignoring` are audits of the same commits and lines, without --ignore-after and with
