@@ -39,12 +39,12 @@ That finds a key that task 1 wrote too soon, which task 0's watermark would have
     no partition: 1 file, 0 clean, 0 early
     FAIL: 4 committed (3 clean, 0 duplicated, 0 missing, 1 early), 0 uncommitted, 5 files read
 
-**A form** picks a name out of some text. It needs `{name}` exactly once, no `*` after it, and something besides `{name}` and `*`. A bad form, or an option that's given twice, exits with 2.
+**A form** picks a name out of some text. It needs `{name}` exactly once, no `*` after it, and something besides `{name}` and `*`. A bad form, or either option given twice, exits with 2.
 - What comes before `{name}` is split at each `*`. Each piece is found at its first place after the piece before, starting from the text's beginning. No later place is tried.
 - The name starts there, and ends where what follows `{name}` is first found. If nothing follows, it ends with the text.
 - There's no match if something isn't found, or if the name isn't one word. It isn't trimmed, case matters, and there are no escapes.
 
-**`--watermark FORM`** replaces `WATERMARK WINDOW`. A line that matches is a watermark record, and the name is its window, which closes at the end of that line. A committed key anywhere on the line still counts, and an uncommitted one is listed unless it's wholly inside the name.
+**`--watermark FORM`** replaces `WATERMARK WINDOW`. A line that matches is a watermark record, and the name is its window, which closes at the end of that line. A committed key anywhere on the line still counts, and an uncommitted one is listed unless it's wholly inside the name, or is ignored as below.
 
 **An ordinary record that matches the form closes a window too,** and early keys can then pass. `"window":"{name}"` would match every event in the example, so put in the form something that only a watermark has.
 
@@ -52,6 +52,19 @@ That finds a key that task 1 wrote too soon, which task 0's watermark would have
 - Each partition is a stream of its own, even if other files come between its files, and a watermark closes its window in that stream only. A file that doesn't match is still audited, as a stream by itself.
 - Duplicated, missing and uncommitted keys are still judged over the whole folder.
 - Each partition gets a line, also on a pass, that counts its files and the clean and early keys printed in them. The files that don't match are counted together, as `no partition`.
+
+## Ids that aren't keys
+A trace id or an MD5 digest has 32 hex digits too, so it's listed as uncommitted. To pass over such ids, give the text that comes before them, once for each field:
+
+    tmp/audit-once --ignore-after '"trace":"' --ignore-after -md5: commits.txt outputs
+
+**`--ignore-after TEXT`** leaves a run of exactly 32 hex digits out of the findings and the counts, wherever it comes straight after TEXT on the same line. It works alone or with the other options, and on a watermark's line too, which still closes the same window.
+- TEXT is plain text. Case matters, `*` and `{name}` mean nothing special, and it may begin with a dash. Giving the same one twice is fine, and an empty one exits with 2.
+- Nothing may come between TEXT and the id, not even a space.
+- Only that place is ignored. An id that's also printed elsewhere is listed with those other places alone.
+- **A committed key is never ignored,** since that could hide a replay. It counts after TEXT as it does anywhere, so a record that repeats its key as its trace id is still duplicated, and a key that's only there isn't missing.
+
+TEXT needn't be a whole field's name, so `id=` covers `trace_id=` and `event_id=` alike. Choose one that never comes before a record's own key, or an uncommitted key can pass.
 
 ## Files that are refused
 Keys can't be seen in a compressed or binary file. So if any output file is one of these, the audit names it, prints no report and exits with 2. Unpack it, or convert it to text.
@@ -65,10 +78,11 @@ Any other file is searched as bytes, including checksum files and logs that a cr
 These are proved, for any lines of output, with or without the options. `src/text_rules.stet` has their exact terms.
 - Every committed key is in exactly one group: clean, duplicated, missing or early.
 - A key is duplicated exactly when its digits are at two positions that don't overlap, and missing exactly when they're nowhere. Otherwise it's early exactly when it's printed on a line that doesn't come after a watermark record of its window in the same stream.
-- A key is uncommitted exactly when it isn't committed and its 32 digits are a whole run of hex digits, not wholly inside the window's name in a watermark record. So no key is both.
+- A key is uncommitted exactly when it isn't committed and its 32 digits are a whole run of hex digits, not wholly inside the window's name in a watermark record and not straight after a TEXT of `--ignore-after`. So no key is both.
 - The verdict is a pass exactly when every committed key is printed once, after its watermark, and no key is uncommitted.
 - A key is clean only if a watermark of its window comes before it in its own stream.
 - For the same lines, `--partition` changes no key's group, except from clean to early, and the same keys are uncommitted.
+- For the same lines, `--ignore-after` changes no committed key's group and makes no key uncommitted. An uncommitted key stays so, unless each of its places comes straight after a TEXT.
 
 These are proved of the rest of the command:
 - A line of the commit log adds the commit that it spells, and no other. It's refused only if it's malformed or gives a key a second window, and a refusal stops the audit.
@@ -88,7 +102,8 @@ These are only tested:
 - Noticing that the commit log, a file or the folder changed during the audit. The tests make a change before each of the command's file operations. One that keeps a file's size and both its modification and status-change times isn't noticed, as can happen within a tick of the disk's clock or through a memory mapping.
 - The rest of a finding's line: its window, its places, its count of copies and its partition.
 - Which partition's line a file or a key is counted in, and those lines' names and order.
-- Refusing a bad form or a repeated option on the command line.
+- The order of the uncommitted findings.
+- Refusing a bad form, an empty TEXT, or a second `--watermark` or `--partition` on the command line.
 - That valid input gets a verdict at all, and isn't refused as having too many keys.
 
 The tests compare the whole report and the exit code with a plain model's, on generated commit logs and folders, with and without the options. They also fail each disk call in turn, and run the built program on 50,000 keys.
