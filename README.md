@@ -75,35 +75,35 @@ Keys can't be seen in a compressed or binary file. So if any output file is one 
 Any other file is searched as bytes, including checksum files and logs that a crash left zeros in. **A format outside this list can hide a key,** so a replay in one can pass. An example is zlib data in a file named `part-2.zz`.
 
 ## What's proved, and what's tested
-These are proved, for any lines of output, with or without the options. `src/text_rules.stet` has their exact terms.
+These are proved of the lines that the audit reads, with or without the options. Keys that a compressed file hides aren't in those lines. `src/text_rules.stet` has the exact terms.
 - Every committed key is in exactly one group: clean, duplicated, missing or early.
-- A key is duplicated exactly when its digits are at two positions that don't overlap, and missing exactly when they're nowhere. Otherwise it's early exactly when it's printed on a line that doesn't come after a watermark record of its window in the same stream.
-- A key is uncommitted exactly when it isn't committed and its 32 digits are a whole run of hex digits, not wholly inside the window's name in a watermark record and not straight after a TEXT of `--ignore-after`. So no key is both.
+- A committed key is duplicated exactly when its digits are at two positions that don't overlap, and missing exactly when they're nowhere.
+- A committed key that's printed once is clean if an earlier line of its own stream is a watermark record of its window. Otherwise it's early.
+- Any other run of exactly 32 hex digits is an uncommitted key, unless it's inside the window's name in a watermark record, or straight after a TEXT of `--ignore-after`. Nothing else is, so no key is both committed and uncommitted.
 - The verdict is a pass exactly when every committed key is printed once, after its watermark, and no key is uncommitted.
-- A key is clean only if a watermark of its window comes before it in its own stream.
-- For the same lines, `--partition` changes no key's group, except from clean to early, and the same keys are uncommitted.
-- For the same lines, `--ignore-after` changes no committed key's group and makes no key uncommitted. An uncommitted key stays so, unless each of its places comes straight after a TEXT.
+- Adding `--partition` can only turn clean keys into early ones.
+- Adding `--ignore-after` changes no committed key's group and makes no key uncommitted. An uncommitted key stays so, unless each of its places comes straight after a TEXT.
 
 These are proved of the rest of the command:
 - A line of the commit log adds the commit that it spells, and no other. It's refused only if it's malformed or gives a key a second window, and a refusal stops the audit.
 - Parsing a key's hex text and printing it back gives the same text in lowercase.
-- A form is valid, and picks a name, exactly as described above. With `--partition`, two files share a stream exactly when the form picks the same name from their paths.
-- There's a verdict only if every file that the folder's listing gave, apart from the commit log, was opened and passed the check for refused kinds, and no read failed. What that check recognizes is only tested.
-- The report has one line for each key that's wrong, which begins with its group and the key, then the partitions' lines, and then a summary with the verdict, the number of keys in each group and the number of files. No name can add a line.
-- Without `--partition` there are no partitions' lines. With it, their counts of files, clean keys and early keys add up to the summary's.
+- Which forms are valid, and which name each picks, is exactly as described above. With `--partition`, two files share a stream exactly when the form picks the same name from their paths.
+- There's a verdict only if every file that the folder's listing gave, apart from the commit log, was opened and passed the check for refused kinds, and no read failed.
+- The report has one line for each key that's wrong, which begins with its group and the key. Then come the partitions' lines, and a summary with the verdict and the number of keys in each group. No file's or window's name can add a line.
+- Without `--partition` there are no partitions' lines. With it, their counts of clean and early keys add up to the summary's, and their counts of files to the number that were read.
 - That report is all that a finished audit prints to standard output. The exit code is then 0 for a pass and 1 otherwise, and it's 2 if the audit was refused.
 
 The proofs rely on Stet's own proofs of its libraries. They say nothing of a run that panics or runs out of memory, which has another exit code. That a key's copies are found in order is checked as the program runs.
 
 These are only tested:
-- Splitting the commit log and the files into lines, and handing on each line. The proofs begin at those lines.
+- Splitting the commit log and the files into lines, and handing on each line, in order and as part of the right file. The proofs begin at those lines.
 - Listing the subfolders, recognizing the commit log among the files, refusing links, and the order of the files.
-- Recognizing a file of a refused kind, by its first bytes or its name.
+- Recognizing a file of a refused kind, by its first bytes or its name. REVIEWS.md has bzip2, zip, UTF-16 and UTF-32 files that get through.
 - Noticing that the commit log, a file or the folder changed during the audit. The tests make a change before each of the command's file operations. One that keeps a file's size and both its modification and status-change times isn't noticed, as can happen within a tick of the disk's clock or through a memory mapping.
 - The rest of a finding's line: its window, its places, its count of copies and its partition.
 - Which partition's line a file or a key is counted in, and those lines' names and order.
-- The order of the uncommitted findings.
-- Refusing a bad form, an empty TEXT, or a second `--watermark` or `--partition` on the command line.
+- The order of the uncommitted findings, and the summary's count of files.
+- Reading the command line: taking each form as it was typed, and refusing a bad form, an empty TEXT, or a second `--watermark` or `--partition`.
 - That valid input gets a verdict at all, and isn't refused as having too many keys.
 
 The tests compare the whole report and the exit code with a plain model's, on generated commit logs and folders, with and without the options. They also fail each disk call in turn, and run the built program on 50,000 keys.
