@@ -54,3 +54,53 @@ README.md or NOTES.md names these:
 
 ### What's called proved
 Two slips, made in a scratch copy of `src/main.stet`, left every claim proved: giving the report one more file name than was read, and lowercasing a form before it's parsed. The program has neither slip. But the summary's count of files, and a form's arriving as it was typed, are only tested.
+
+## 2027-01-07, a second review, of 6f724b7
+The code is the same as above, and the three bugs above still happen. This review looked where that one didn't.
+
+### What was tried
+All on the built program. These held:
+- Odd arguments, such as a TEXT of `--help`, `--` or `a,b=`; odd file names and dates; the commit log and the folder reached through links and `..`.
+- Nine kinds of error at each open, list, stat, read, close and write of one audit, 693 runs in all. Each gave the right report or exit code 2. No signal gave a false pass.
+- Keys, CR LF and byte-order marks across the ends of read buffers, in 1,536 files. A commit log that comes a byte at a time, or stalls for 70 seconds. A slow reader of the report.
+- A commit log or a folder that's replaced during the audit, or whose link is pointed elsewhere. Each gave exit code 2.
+- 100,000 keys in each of nine patterns, such as counters: under a second. 100 MB of zeros that match a key: 10 seconds. Two million keys passed in 91 seconds, and 2.5 million were refused. Nothing panicked.
+
+Each case below starts from the same `log` and `out` as above.
+
+### Bugs
+1. **A subfolder that's swapped out and back during the audit hides a replay.** It takes unlucky timing, as when a partition is published by a rename and then rolled back. Here `s/part-2` holds a replay both when the audit starts and when it ends. The two large files just give time for the renames.
+
+       yes | head -c 300M | tee out/a > out/z
+       mkdir out/s new; cp out/part-1 out/s/part-2; : > new/part-2
+       reading() { until ls -l /proc/$!/fd | grep -q "out/$1$"; do sleep 0.1; done; }
+       audit-once log out &
+       reading a; mv out/s old; mv new out/s
+       reading z; mv out/s new; mv old out/s
+       wait $!
+
+   **The right answer** is exit code 2 and no report, since NOTES.md says that a file that's "changed, added, removed or renamed during the audit stops it". README.md excuses only a change that keeps a file's size and times, and `s/part-2` went from 49 bytes to none and back. **The program** exited with 0 in three runs of three, and printed this, while a second audit calls `K` duplicated:
+
+       PASS: 1 committed (1 clean, 0 duplicated, 0 missing, 0 early), 0 uncommitted, 4 files read
+
+   A file that's added and removed again during the audit doesn't stop it either, though there the verdict was right for the folder as it began and ended.
+
+### For the owner to decide
+These follow the written rules. All but the last gave a PASS and exit code 0 that could hurt a user.
+
+README.md doesn't warn of these:
+1. **Any mention of a lost key counts as its record.** Commit `L` to `w1` too, and don't write its record. The audit passes if a later file has `ERROR could not write L`. It also passes if `L` is the first half of a SHA-256 digest in the output, or if `L` is the counter `00…01` and some other field is 1, padded to 64 digits.
+2. **A commit log that's inside the folder is read as output if it's piped in.** With the log in `out/z-commits` and only the watermark in `part-1`, `sort out/z-commits | audit-once /dev/stdin out` passes a job that wrote no records. If the job did write them, they're all called duplicated.
+3. **A replay that's cut across two files passes,** as after `printf 'id=%s\n' $K | split -b 20 - out/part-2.`. NOTES.md has the rule.
+4. **README.md's own forms can pick the wrong name, and pass an early key.** `part-{name}-` puts both `counterpart-eu-1/part-0-0` and `counterpart-eu-1/part-1-0` in partition `eu`, and two jobs' `a/part-0-0` and `b/part-0-0` in one stream. The form for `--watermark` closes `w1` on `{"type":"watermark","next":{"window":"w1"},"window":"w0"}`.
+5. **A record of several lines can close a window without `--watermark`,** if one of them is `WATERMARK w1`, even indented inside a quoted CSV field.
+6. **An empty shell variable can turn `--partition` off.** `--ignore-after $UNSET '--partition=part-{name}-'` takes the second option as its TEXT, so an early key passes under another task's watermark.
+
+README.md names these:
+
+7. **A `.lz4` file in Hadoop's layout isn't refused,** though a reader who sees lz4 in README.md's list would expect it to be. It has two 4-byte lengths and a raw block, with no signature. In one that was made by hand, a replay of 1,000 counter keys passed. With a correct job's 1,000 random keys in one, 983 were called missing.
+8. **A replay that's written through a memory mapping during the audit passes,** if its page had been written to before the audit began.
+
+This one gave the right verdict:
+
+9. **Memory isn't only 3 KB for each committed key,** which is all that README.md gives. A 4.2 GB stretch of zeros with no LF took 4.2 GB, and five million uncommitted ids took 1.5 GB. Running out of memory wasn't tried.
