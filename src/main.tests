@@ -1047,3 +1047,54 @@ test "labeled ids match the model, and --ignore-after changes only uncommitted f
     if not line.starts_with("uncommitted") { expect expected.stdout.lines().has(line) }
   }
 }
+
+fn refused_as_report(name: Str) -> CommandResult {
+  refused("the output {name} has an audit's findings, so move the report out of the folder")
+}
+
+test "a saved report can't turn a lost key into a pass" with scenarios {
+  expected = failed([
+    "missing {k2} window w1",
+    "FAIL: 2 committed (1 clean, 0 duplicated, 1 missing, 0 early), 0 uncommitted, 2 files read",
+  ])
+  log = "{k1} w1\n{k2} w1\n"
+  part = output("part-1", "WATERMARK w1\nid={k1}\n")
+  expect_audit(log, [part, output("report-1.txt", "")], expected)
+
+  saved = output("report-1.txt", expected.stdout)
+  expect_audit(log, [part, saved], refused_as_report(saved.name))
+}
+
+test "a finding on any line refuses its file, whatever the options" with scenarios {
+  file = each(
+    output(
+      "x-evidence/audits.log",
+      "Audit of Monday\r\nduplicated {k2} window w1, at part-1:3:4 and part-2:1:4\r\n",
+    ),
+    output("notes", "Audit of Monday\nuncommitted {k4} at part-1:3:4"),
+    output("marked", "\u{feff}early {k2} window "),
+  )
+  options = each(model.Options {}, ignoring(["uncommitted "]), model.Options {
+    watermark: ` window {name},`,
+    partition: `{name}/`,
+  })
+
+  files = [output("part-1", "WATERMARK w1\nid={k1}\n"), file]
+  expect_audit("{k1} w1\n{k2} w1\n", files, refused_as_report(file.name), options)
+}
+
+test "a passing report, and lines that are only like findings, are audited" with scenarios {
+  text = """
+    WATERMARK w1
+    early {k1} arrived
+    status=missing {k2} window w1
+    Missing {k3} window w1
+    duplicated {k4.upper_ascii()} window w1
+    uncommitted {k5} window w1
+    """
+  passing =
+    "PASS: 5 committed (5 clean, 0 duplicated, 0 missing, 0 early), 0 uncommitted, 2 files read\n"
+  files = [output("part-1", "{text}\n"), output("report-1.txt", passing)]
+  log = [k1, k2, k3, k4, k5].map(key => "{key} w1\n").join("")
+  expect_audit(log, files, CommandResult { stdout: passing })
+}
