@@ -1098,3 +1098,43 @@ test "a passing report, and lines that are only like findings, are audited" with
   log = [k1, k2, k3, k4, k5].map(key => "{key} w1\n").join("")
   expect_audit(log, files, CommandResult { stdout: passing })
 }
+
+// `stray` is an event that was printed and never committed.
+type Event = committed(Fault, SampleWindow) | stray
+type Events = List<Event> where it.size <= 4
+
+// The report is the command's own, so this follows any change to its wording.
+test "whatever report is saved in the folder, the next audit passes only if the first did" (
+  events: Events,
+  saved_as: SampleName,
+  is_partitioned: Bool,
+) with scenarios {
+  var log = "", before = "", after = ""
+  for number, event in events {
+    record = "id={number.hex(32)}\n"
+    :committed(fault, window) = event else {
+      after.add(record)
+      continue
+    }
+
+    log.add("{number.hex(32)} {window.text}\n")
+    if fault is :moved_up { before.add(record) }
+    after.add("WATERMARK {window.text}\n")
+    if fault is :no_fault | :repeated { after.add(record) }
+    if fault is :repeated { after.add(record) }
+  }
+
+  command = if is_partitioned { "--partition '{by_task}' log out" } else { "log out" }
+  files = [("log", log.bytes), ("out/part-0-0", before.bytes), ("out/part-0-1", after.bytes)]
+  scenarios.run(main, autostart: false, files: files, () => {
+    first = run_command(command)
+    write_file("out/{saved_as.text}", first.stdout)
+    second = run_command(command)
+    if events.all(event => event is :committed(:no_fault, _)) {
+      expect first.exit_code == 0 and second.exit_code == 0
+    } else {
+      expect first.exit_code == 1
+      expect second == refused_as_report(saved_as.text)
+    }
+  })
+}
