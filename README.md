@@ -72,6 +72,8 @@ Keys can't be seen in a compressed or binary file. So if any output file is one 
 - It begins with `PAR1`, `Obj` or `ORC`, as Parquet, Avro and ORC do, and one of its first eight bytes is below 20 hex and isn't a tab, LF or CR. Text that merely begins with those letters is audited.
 - Its own name ends in `.snappy`, `.deflate`, `.br` or `.lzo`, in upper or lower case, whatever is in it. A folder's name doesn't count, and a commit log inside the folder is skipped.
 
+A saved report is refused in the same way, since its line `missing KEY` would count as that key's record. Move it out of the folder. That's any file with a line that begins `duplicated KEY window `, `missing KEY window `, `early KEY window ` or `uncommitted KEY at `, where KEY is 32 lowercase hex digits. The spaces are exact, the last one included, case matters, and no option changes this. A passing report has no such line, and is audited. **Any other mention of a key counts as its record,** such as an indented finding or an error message, so a lost key can pass with one.
+
 Any other file is searched as bytes, including checksum files and logs that a crash left zeros in. **A format outside this list can hide a key,** so a replay in one can pass. An example is zlib data in a file named `part-2.zz`.
 
 ## What's proved, and what's tested
@@ -98,7 +100,7 @@ The proofs rely on Stet's own proofs of its libraries. They say nothing of a run
 These are only tested:
 - Splitting the commit log and the files into lines, and handing on each line, in order and as part of the right file. The proofs begin at those lines.
 - Listing the subfolders, recognizing the commit log among the files, refusing links, and the order of the files.
-- Recognizing a file of a refused kind, by its first bytes or its name. REVIEWS.md has bzip2, zip, UTF-16 and UTF-32 files that get through.
+- Recognizing a file of a refused kind, by its first bytes, its name or its lines. REVIEWS.md has bzip2, zip, UTF-16 and UTF-32 files that get through.
 - Noticing that the commit log, a file or the folder changed during the audit. The tests make a change before each of the command's file operations. One that keeps a file's size and both its modification and status-change times isn't noticed, as can happen within a tick of the disk's clock or through a memory mapping.
 - The rest of a finding's line: its window, its places, its count of copies and its partition.
 - Which partition's line a file or a key is counted in, and those lines' names and order.

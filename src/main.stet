@@ -73,6 +73,7 @@ fn markers_of(options: Options) -> Markers {
 
 data BadCommit { line: Int, problem: commit_log.Problem }
 data CommitLogChanged {}
+data SavedReport { name: Text }
 
 fn read_commit_log(path: Path) -> CommitLog {
   // A line that's refused or can't be read isn't passed over.
@@ -134,11 +135,18 @@ fn scan_files(log: CommitLog, files: [io.WalkEntry], markers: Markers, partition
     encoding.check_searchable.calls.size == files.size and encoding.check_searchable never failed
   }
 
+  // A finding names its key, so it would pass for that key's record.
+  claim before Audit.add_line(_, line) { not report.is_finding(line) }
+
   var progress = Audit.new(log, markers, streams.assign(files.map(file => file.name), partition))
   for entry in files {
     file = io.open(entry.path)
     encoding.check_searchable(file, entry.name)
-    file.fail_if_changed(() => file.each_line(line => progress.add_line(line)))
+    file.fail_if_changed(() => file.each_line(line => {
+      if report.is_finding(line) { fail SavedReport { name: entry.name } }
+      progress.add_line(line)
+    }))
+
     progress.end_file()
   }
 
@@ -223,6 +231,8 @@ fn main() -> u8 {
       CommitLogChanged(_) => "the commit log changed during the audit"
       outputs.NotRegularFile(entry) => "the output {entry.name} isn't a regular file"
       encoding.Unsearchable(file) => "the output {file.name} {file.encoding.message}"
+      SavedReport(file) =>
+        "the output {file.name} has an audit's findings, so move the report out of the folder"
       outputs.FolderChanged(_) => "the output folder changed during the audit"
       key_search.TooManyKeys(_) => "the commit log has too many keys to search for at once"
     }

@@ -179,10 +179,14 @@ test "a replay in UTF-8 is found, however its file starts" (text: Text) with sce
   })
 }
 
-// A message quotes a name that isn't one plain word, as one with = isn't.
+// A message quotes a name that isn't one plain word, as one with = or an accent isn't.
+fn refused_file(name: Str, reason: Str) -> CommandResult {
+  shown: Text = if name.has('=') or not name.is_ascii() { "\"{name}\"" } else { name }
+  refused("the output {shown} {reason}")
+}
+
 fn refused_as_packed(name: Str) -> CommandResult {
-  shown: Text = if name.has('=') { "\"{name}\"" } else { name }
-  refused("the output {shown} looks compressed or binary, so unpack it or convert it to text first")
+  refused_file(name, "looks compressed or binary, so unpack it or convert it to text first")
 }
 
 table Packed | path: Str        | contents: Str {
@@ -1049,7 +1053,7 @@ test "labeled ids match the model, and --ignore-after changes only uncommitted f
 }
 
 fn refused_as_report(name: Str) -> CommandResult {
-  refused("the output {name} has an audit's findings, so move the report out of the folder")
+  refused_file(name, "has an audit's findings, so move the report out of the folder")
 }
 
 test "a saved report can't turn a lost key into a pass" with scenarios {

@@ -95,6 +95,16 @@ pub fn is_packed(path: Str, contents: [u8]) -> Bool {
     and extension.upper_ascii() is "SNAPPY" | "DEFLATE" | "BR" | "LZO"
 }
 
+// Whether the line begins as a finding does. A folder that has one gets no audit.
+pub fn is_finding(line: [u8]) -> Bool {
+  [label, key, word, _, ..] = line.split(' ').list() else return false
+  codec.from_hex(key.utf8_lossy()) is some(bytes)
+    and bytes.size == 16
+    and codec.hex(bytes).bytes == key
+    and "{label.utf8_lossy()} {word.utf8_lossy()}" is "duplicated window" | "missing window"
+      | "early window" | "uncommitted at"
+}
+
 pub fn is_form(form: Str) -> Bool {
   form.split_text(`{name}`) is [before, after]
     and not after.has('*')

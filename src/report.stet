@@ -22,6 +22,22 @@ spec fn findings(ledger: Ledger) -> [(Str, Key)] {
     + ledger.uncommitted.keys().map(key => ("uncommitted", key))
 }
 
+// Whether the line begins as one of a report's findings does.
+pub fn is_finding(line: [u8]) -> Bool {
+  has_key_between(line, "duplicated ", " window ")
+    or has_key_between(line, "missing ", " window ")
+    or has_key_between(line, "early ", " window ")
+    or has_key_between(line, "uncommitted ", " at ")
+}
+
+fn has_key_between(line: [u8], before: [u8], after: [u8]) -> Bool {
+  end = before.size + keys.digit_count
+  end <= line.size
+    and line.starts_with(before)
+    and line[before.size..end].all(byte => byte is '0'..='9' | 'a'..='f')
+    and line[end..].starts_with(after)
+}
+
 // `files` has the names of the output files, in the order that they were read.
 pub fn render(ledger: Ledger, files: [Text]) -> Text {
   claim result.bytes == lines(ledger, files).flat_map(line => line.bytes + ['\n'])

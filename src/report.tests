@@ -1,4 +1,5 @@
 import ./commit_log { CommitLog }
+import ./model
 
 fn key(number: u64) -> Key { Key { low: number } }
 
@@ -54,4 +55,19 @@ test "a partition's counts are plain digits" {
   ledger = ledger_of([], List.filled(1001, Stream.partition("3")))
   expect render(ledger, List.filled(1001, Text())).lines()[0]
     == "partition 3: 1001 files, 0 clean, 0 early"
+}
+
+test "a finding with any one byte changed, added or dropped is judged as the model does" {
+  label = each("duplicated", "missing", "early", "uncommitted", "clean")
+  word = each("window", "at")
+  line = concat(["{label} 0123456789abcdef0123456789abcdef {word} x"])
+  for at in 0..line.size {
+    var variants: List<List<u8>> = [line[..at], concat([line[..at], line[at + 1..]])]
+    for byte in 0..=255 {
+      variants.push(concat([line[..at], [u8(byte)], line[at..]]))
+      variants.push(concat([line[..at], [u8(byte)], line[at + 1..]]))
+    }
+
+    for variant in variants { expect is_finding(variant) == model.is_finding(variant) }
+  }
 }
