@@ -92,6 +92,7 @@ These are proved of the rest of the command:
 - Which forms are valid, and which name each picks, is exactly as described above. With `--partition`, two files share a stream exactly when the form picks the same name from their paths.
 - There's a verdict only if every file that the folder's listing gave, apart from the commit log, was opened and passed the check for refused kinds, and no read failed.
 - The report has one line for each key that's wrong, which begins with its group and the key. Then come the partitions' lines, and a summary with the verdict and the number of keys in each group. No file's or window's name can add a line.
+- A failed report's first line is always recognized as a finding, and a line that's recognized as one is never counted as output.
 - Without `--partition` there are no partitions' lines. With it, their counts of clean and early keys add up to the summary's, and their counts of files to the number that were read.
 - That report is all that a finished audit prints to standard output. The exit code is then 0 for a pass and 1 otherwise, and it's 2 if the audit was refused.
 

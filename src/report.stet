@@ -61,6 +61,9 @@ fn lines(ledger: Ledger, files: [Text]) -> List<Text> {
   claim (result.size == partitions.rows(ledger).size + 1) == ledger.passes()
   claim every line in result { not line.has('\n') }
 
+  // Nor can a failed report get past a later audit, if it's saved among the output.
+  claim ledger.passes() or is_finding(result[0])
+
   ledger.keys_in(:duplicated).map(key => committed_line(ledger, key, files))
     + ledger.keys_in(:missing).map(key => committed_line(ledger, key, files))
     + ledger.keys_in(:early).map(key => committed_line(ledger, key, files))
@@ -72,6 +75,7 @@ fn lines(ledger: Ledger, files: [Text]) -> List<Text> {
 fn committed_line(ledger: Ledger, key: Key, files: [Text]) -> Text {
   require ledger.committed.has(key)
   claim lists(result, ledger.committed[key].tally.group().name, key) and not result.has('\n')
+  claim ledger.committed[key].tally.group() is :clean or is_finding(result)
 
   commit = ledger.committed[key]
   window = printf.replace_control_chars(commit.window)
@@ -79,7 +83,7 @@ fn committed_line(ledger: Ledger, key: Key, files: [Text]) -> Text {
 }
 
 fn uncommitted_line(ledger: Ledger, key: Key, files: [Text]) -> Text {
-  claim lists(result, "uncommitted", key) and not result.has('\n')
+  claim lists(result, "uncommitted", key) and not result.has('\n') and is_finding(result)
 
   copies = ledger.uncommitted[key].copies else panic("an uncommitted key has been seen")
   finding("uncommitted", key, describe_copies(copies, files))
@@ -88,6 +92,11 @@ fn uncommitted_line(ledger: Ledger, key: Key, files: [Text]) -> Text {
 fn finding(label: Str, key: Key, details: Str) -> Text {
   claim lists(result, label, key)
   claim result.has('\n') == (label.has('\n') or details.has('\n'))
+  claim if label is "duplicated" | "missing" | "early" and details.starts_with("window ") {
+    is_finding(result)
+  }
+
+  claim if label == "uncommitted" and details.starts_with("at ") { is_finding(result) }
 
   "{label} {keys.to_hex(key)} {details}"
 }
@@ -114,7 +123,7 @@ fn describe_scope(stream: Stream) -> Text {
 }
 
 fn describe_copies(copies: Copies, files: [Text]) -> Text {
-  claim not result.has('\n')
+  claim result.starts_with("at ") and not result.has('\n')
 
   first = describe_place(copies.first, files)
   second = copies.second else return "at {first}"
