@@ -126,7 +126,7 @@ test "a byte-order mark hides neither a commit nor a watermark" with scenarios {
   })
 }
 
-// What each tool wrote for a line with the key `a`.
+// What each tool wrote for a line with the key `a`, or for no input.
 table Compressed | hex: Str {
   gzip           | "1f8b08000000000000033330343236313533b7b04c4c4a4e494d3340e3730100217218d521000000"
   zstd           | "28b52ffd2421bd000088303132333435363738396162636465660a010006994b5a22a94e"
@@ -137,9 +137,13 @@ table Compressed | hex: Str {
   bzip2          | "425a68393141592653599f243dee000001490000107fe03f00200020aaa69808c02869a6003887a8a49a8aacbbe7ec32d36e3a2ee48a70a1213e487bdc"
   fast_bzip2     | "425a68313141592653599f243dee000001490000107fe03f00200020aaa69808c02869a6003887a8a49a8aacbbe7ec32d36e3a2ee48a70a1213e487bdc"
   zip            | "504b03041400080008004e64275e00000000000000002100000001000000723330343236313533b7b04c4c4a4e494d3340e3730100504b0708217218d51600000021000000504b01021e031400080008004e64275e217218d51600000021000000010000000000000001000000a4810000000072504b050600000000010001002f000000450000000000"
+  late_bzip2     | "425a683917724538509000000000425a68393141592653599f243dee000001490000107fe03f00200020aaa69808c02869a6003887a8a49a8aacbbe7ec32d36e3a2ee48a70a1213e487bdc"  // It follows an empty stream.
+  empty_gzip     | "1f8b080000000000000303000000000000000000"
+  empty_bzip2    | "425a683917724538509000000000"
+  empty_zip      | "504b0506000000000000000000000000000000000000"
 }
 
-test "a compressed replay gives no verdict, whatever its name" with scenarios {
+test "a compressed file gives no verdict, whatever its name" with scenarios {
   name = each("part-0", "part-3.txt", "retry/part-1.gz")
   contents = codec.from_hex(each(Compressed.all).hex) else panic("the samples are hex")
   with_tool(() => {
