@@ -33,7 +33,9 @@ fn is_compressed(start: [u8]) -> Bool {
     [0x50..=0x5f, 0x2a, 0x4d, 0x18, ..] => true  // a skippable frame of zstd or lz4
     [0xfd, '7', 'z', 'X', 'Z', 0, ..] => true  // xz
     ['B', 'Z', 'h', '1'..='9', '1', 'A', 'Y', '&', 'S', 'Y', ..] => true  // bzip2
+    ['B', 'Z', 'h', '1'..='9', 0x17, 'r', 'E', '8', 'P', 0x90, ..] => true  // an empty bzip2 stream
     ['P', 'K', 3, 4, ..] => true  // zip
+    ['P', 'K', 5, 6, ..] | ['P', 'K', 6, 6, ..] => true  // an empty zip or zip64
     else => false
   }
 }

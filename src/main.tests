@@ -141,6 +141,7 @@ table Compressed | hex: Str {
   empty_gzip     | "1f8b080000000000000303000000000000000000"
   empty_bzip2    | "425a683917724538509000000000"
   empty_zip      | "504b0506000000000000000000000000000000000000"
+  empty_zip64    | "504b06062c000000000000002d002d0000000000000000000000000000000000000000000000000000000000000000000000000000000000504b060700000000000000000000000001000000504b0506000000000000000000000000000000000000"  // This one was made by hand.
 }
 
 test "a compressed file gives no verdict, whatever its name" with scenarios {
