@@ -187,7 +187,18 @@ test "a replay in UTF-16 or UTF-32 gives no verdict" (text: Text) with scenarios
 
 test "a replay in UTF-8 is found, however its file starts" (text: Text) with scenarios {
   // Some of these begin as a compressed file does. A crash can leave zeros in a log.
-  start = each("", "PK", "BZh9", "(", "P*M", "\0".repeat(16), "x\0\0\0\0\0\0\0")
+  start = each(
+    "",
+    "PK",
+    "PK00",
+    "PK00PK",
+    "BZh9",
+    "BZh9\u{17}rE8P",
+    "(",
+    "P*M",
+    "\0".repeat(16),
+    "x\0\0\0\0\0\0\0",
+  )
   with_tool(() => {
     write_file("out/part-3", "{start}{printf.replace_control_chars(text)} {a}")
     expect run_command("log out").stdout.starts_with("duplicated {a} window w1, at part-1:2:4 and")

@@ -38,10 +38,21 @@ for tool in gzip zstd lz4 'lz4 -l' xz bzip2; do
 done
 
 # An archive has no entries if its pattern matches no file.
-for entries in empty replay 'empty replay' '. -i nothing'; do
-  zip -q archive.zip $entries
-  mv archive.zip outputs/part-2
-  expect_refused part-2 "zip of $entries"
+for limit in '' '-s 1m'; do
+  for option in '' -0 -9 -fz -fd '-Z bzip2' '-P secret'; do
+    for entries in empty replay 'empty replay' '. -i nothing'; do
+      zip -q $limit $option archive.zip $entries
+      mv archive.zip outputs/part-2
+      expect_refused part-2 "zip $limit $option of $entries"
+    done
+  done
+done
+
+# A split archive is named by its first piece, even if it has more than 99.
+for count in 50000 3500000; do
+  seq "$count" > large
+  zip -q -1 -s 64k outputs/part-2.zip large replay
+  expect_refused part-2.z01 "zip -s 64k of $count lines"
 done
 
 test "$missed" = 0
