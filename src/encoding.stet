@@ -34,8 +34,17 @@ fn is_compressed(start: [u8]) -> Bool {
     [0xfd, '7', 'z', 'X', 'Z', 0, ..] => true  // xz
     ['B', 'Z', 'h', '1'..='9', '1', 'A', 'Y', '&', 'S', 'Y', ..] => true  // bzip2
     ['B', 'Z', 'h', '1'..='9', 0x17, 'r', 'E', '8', 'P', 0x90, ..] => true  // an empty bzip2 stream
-    ['P', 'K', 3, 4, ..] => true  // zip
-    ['P', 'K', 5, 6, ..] | ['P', 'K', 6, 6, ..] => true  // an empty zip or zip64
+    else => is_zip(start)
+  }
+}
+
+// An archive with a size limit starts with a marker. Some tools change that to PK00 if there's only
+// one piece, and text can begin with those letters, so it takes the record after them to tell.
+fn is_zip(start: [u8]) -> Bool {
+  match start.strip_prefix("PK00") else start {
+    ['P', 'K', 3, 4, ..] => true                         // an entry
+    ['P', 'K', 5, 6, ..] | ['P', 'K', 6, 6, ..] => true  // the end of an empty zip or zip64
+    ['P', 'K', 7, 8, ..] => true                         // the marker
     else => false
   }
 }

@@ -139,6 +139,7 @@ table Compressed | hex: Str {
   zip            | "504b03041400080008004e64275e00000000000000002100000001000000723330343236313533b7b04c4c4a4e494d3340e3730100504b0708217218d51600000021000000504b01021e031400080008004e64275e217218d51600000021000000010000000000000001000000a4810000000072504b050600000000010001002f000000450000000000"
   late_bzip2     | "425a683917724538509000000000425a68393141592653599f243dee000001490000107fe03f00200020aaa69808c02869a6003887a8a49a8aacbbe7ec32d36e3a2ee48a70a1213e487bdc"  // It follows an empty stream.
   limited_zip    | "504b0708504b0304140000000800a376275e217218d5160000002100000001000000723330343236313533b7b04c4c4a4e494d3340e3730100504b01021e03140000000800a376275e217218d51600000021000000010000000000000001000000a4810400000072504b050600000000010001002f000000390000000000"  // It had a size limit, and fit within it.
+  unsplit_zip    | "504b3030504b0304140000000800a376275e217218d5160000002100000001000000723330343236313533b7b04c4c4a4e494d3340e3730100504b01021e03140000000800a376275e217218d51600000021000000010000000000000001000000a4810400000072504b050600000000010001002f000000390000000000"  // The same, with its marker changed by hand to PK00.
   empty_gzip     | "1f8b080000000000000303000000000000000000"
   empty_bzip2    | "425a683917724538509000000000"
   empty_zip      | "504b0506000000000000000000000000000000000000"
