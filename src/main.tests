@@ -177,7 +177,7 @@ fn WideEncoding.encode(self, text: Str) -> List<u8> {
 
 test "a replay in UTF-16 or UTF-32 gives no verdict" (text: Text) with scenarios {
   // Such a file is known by its byte-order mark, or else by the ASCII that it starts with.
-  start = each("\u{feff}", "id=", "\r\n")
+  start = each("\u{feff}", "id=", "\r\n", "\u{1b}[32mid=", "\u{1e}\{\"id\":")
   contents = each(WideEncoding.all).encode("{start}{text} {a}")
   with_tool(() => {
     write_file("out/part-3", contents)
@@ -199,6 +199,8 @@ test "a replay in UTF-8 is found, however its file starts" (text: Text) with sce
     "P*M",
     "\0".repeat(16),
     "x\0\0\0\0\0\0\0",
+    "\u{1b}[32m",
+    "\u{1b}\0\0\0\0\0\0\0",
   )
   with_tool(() => {
     write_file("out/part-3", "{start}{printf.replace_control_chars(text)} {a}")
