@@ -6,6 +6,7 @@ import shlex
 import sim
 import system { FakeDisk }
 import server/scenarios { CommandResult, run_command, start_command, write_file }
+import ./encoding { Unsearchable }
 import ./model
 
 const a = "0123456789abcdef0123456789abcdef"
@@ -184,6 +185,33 @@ test "a replay in UTF-16 or UTF-32 gives no verdict" (text: Text) with scenarios
     expect run_command("log out")
       == refused("the output part-3 is in UTF-16 or UTF-32, so convert it to UTF-8 first")
   })
+}
+
+test "wide text with no mark is refused exactly if it starts with two ASCII characters but NUL"
+    with Fs, Disk, FileInfo, FileControl = FakeDisk.new() {
+  wide = each(WideEncoding.all)
+  for first in 0..=0x80 {
+    for second in 0..=0x80 {
+      Fs.files["part"] = wide.encode("{Char(u8(first))}{Char(u8(second))}id=")
+      file = io.open("part")
+      if [first, second].all(code => code is not 0 | 0x80) {
+        expect encoding.check_searchable(file, "part") fails Unsearchable { encoding: :wide, .. }
+      } else {
+        expect encoding.check_searchable(file, "part") succeeds
+      }
+    }
+  }
+}
+
+test "a log is searched, wherever a crash left a run of zeros in its start"
+    with Fs, Disk, FileInfo, FileControl = FakeDisk.new() {
+  text = each("WATERMARK w1", "\u{1b}[32mid={a}")
+  for from in 0..=10 {
+    for to in from..=10 {
+      Fs.files["part"] = concat([text[..from], "\0".repeat(to - from), text[to..]])
+      expect encoding.check_searchable(io.open("part"), "part") succeeds
+    }
+  }
 }
 
 test "a replay in UTF-8 is found, however its file starts" (text: Text) with scenarios {
