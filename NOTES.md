@@ -31,7 +31,6 @@
 - An empty commit log is valid, and passes if the output has no keys.
 - Hidden files are read too. If the commit log is inside the folder, it's skipped.
 - An entry that isn't a regular file or a folder, such as a link, stops the audit with exit code 2. So does a file that can't be read.
-- UTF-16 and UTF-32 are known by a byte-order mark, or by starting with two ASCII characters.
 - If a folder has several files of a refused kind, only the first in reading order is named. Its path is quoted unless it's one plain word, and is cut short after about 1,000 bytes.
 - An output file that's changed, added, removed or renamed during the audit stops it with exit code 2, and so does a change to the commit log, unless that's a pipe. A change is seen by the file's size, modification time and status-change time, so a `chmod` or a new hard link counts too.
 - Findings are listed as duplicated, missing and early, each in the commit log's order, and then uncommitted, in the order found. Each gives the key's first two places and counts the others. Columns count bytes, and a byte-order mark at the start of a file is ignored.

@@ -68,7 +68,7 @@ TEXT needn't be a whole field's name, so `id=` covers `trace_id=` and `event_id=
 
 ## Files that are refused
 Keys can't be seen in a compressed or binary file. So if any output file is one of these, the audit names it, prints no report and exits with 2. Unpack it, or convert it to text.
-- It begins as gzip, zstd, lz4, xz, bzip2, zip, framed Snappy, UTF-16 or UTF-32 does, even if it would unpack to nothing. A split zip file is known by its first piece, such as `part-2.z01`.
+- It begins as gzip, zstd, lz4, xz, bzip2, zip, framed Snappy, UTF-16 or UTF-32 does, even if it would unpack to nothing. A split zip file is known by its first piece, such as `part-2.z01`. UTF-16 and UTF-32 are known by a byte-order mark, or by starting with any two ASCII characters but NUL.
 - It begins with `PAR1`, `Obj` or `ORC`, as Parquet, Avro and ORC do, and one of its first eight bytes is below 20 hex and isn't a tab, LF or CR. Text that merely begins with those letters is audited.
 - Its own name ends in `.snappy`, `.deflate`, `.br` or `.lzo`, in upper or lower case, whatever is in it. A folder's name doesn't count, and a commit log inside the folder is skipped.
 
@@ -101,7 +101,7 @@ The proofs rely on Stet's own proofs of its libraries. They say nothing of a run
 These are only tested:
 - Splitting the commit log and the files into lines, and handing on each line, in order and as part of the right file. The proofs begin at those lines.
 - Listing the subfolders, recognizing the commit log among the files, refusing links, and the order of the files.
-- Recognizing a file of a refused kind, by its first bytes, its name or its lines. REVIEWS.md has UTF-16 and UTF-32 files that get through.
+- Recognizing a file of a refused kind, by its first bytes, its name or its lines.
 - Noticing that the commit log, a file or the folder changed during the audit. The tests make a change before each of the command's file operations. One that keeps a file's size and both its modification and status-change times isn't noticed, as can happen within a tick of the disk's clock or through a memory mapping.
 - The rest of a finding's line: its window, its places, its count of copies and its partition.
 - Which partition's line a file or a key is counted in, and those lines' names and order.

@@ -62,7 +62,8 @@ fn is_wide(start: [u8]) -> Bool {
   }
 }
 
-fn are_ascii_text(a: u8, b: u8) -> Bool { [a, b].all(byte => byte is ' '..='~' or byte.is_space()) }
+// Control characters count, since a colored log starts with one.
+fn are_ascii_text(a: u8, b: u8) -> Bool { [a, b].all(byte => byte is 1..=0x7f) }
 
 // Text can begin with the letters of Parquet, Avro or ORC, so it takes a control byte to tell.
 fn has_packed_signature(start: [u8]) -> Bool {
