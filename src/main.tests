@@ -5,6 +5,7 @@ import printf
 import shlex
 import sim
 import system { FakeDisk }
+import tasks
 import server/scenarios { CommandResult, run_command, start_command, write_file }
 import ./encoding { Unsearchable }
 import ./model
@@ -399,6 +400,64 @@ test "two files of one size and age that swap names can't hide a replay" with sc
 
       if changed is none { return }
       expect result != passed(4)
+    }
+
+    panic("the command has more file operations than were tried")
+  })
+}
+
+// Makes `change` just before the command's file operation number `at`, and again `gap` operations
+// later. Returns the result, and how many of the two changes came before the command ended.
+fn run_with_two_changes(
+  command: Str,
+  at: Int,
+  gap: Int,
+  change: concurrent fn(),
+) -> (CommandResult, Int) {
+  process = start_command(command)
+  has_changed = tasks.Notify.new()
+  var count = 0
+  for operations in [at, gap] {
+    // A pause ends with either closure, so the first has to last just as long as the second.
+    (_, changed) = sim.pause_at_file_operation(
+      operations,
+      1m,
+      () => has_changed.wait(1s),
+      _ => {
+        change()
+        has_changed.wake_all()
+      },
+    )
+
+    if changed is not none { count += 1 }
+  }
+
+  exit_code = process.wait_for_exit(1m) else panic("the command ends")
+  (CommandResult { exit_code, stdout: process.stdout(), stderr: process.stderr() }, count)
+}
+
+fn swap_names(one: Path, other: Path) {
+  io.rename(one, "spare")
+  io.rename(other, one)
+  io.rename("spare", other)
+}
+
+test "a subfolder that's swapped out and back can't hide a replay" with scenarios {
+  set_time_limit(120s)
+  with_tool(() => {
+    write_file("out/s/part-2", a)
+    write_file("new/part-2", "")
+    for at in 1..100 {
+      for gap in 1..100 {
+        (result, swaps) = run_with_two_changes("log out", at, gap, () => swap_names("out/s", "new"))
+        if swaps == 0 { return }
+        if swaps == 1 {
+          swap_names("out/s", "new")
+          break
+        }
+
+        expect result == replayed_in("s/part-2", 3) or result == folder_changed()
+      }
     }
 
     panic("the command has more file operations than were tried")
