@@ -120,6 +120,17 @@ fn scan_files(log: CommitLog, files: [io.WalkEntry], markers: Markers, partition
     io.File.each_line never failed and io.File.fail_if_changed never failed
   }
 
+  // Each is the very file that was listed, wherever its path has led since.
+  claim if succeeds {
+    every entry in files {
+      any io.open(path) returned opened {
+        path == entry.path and any io.File.stat(file) returned stat {
+          identical(file, opened) and stat == entry.stat
+        }
+      }
+    }
+  }
+
   // None is in an encoding that's known to hide its keys. Each is checked under its own name.
   claim if succeeds {
     every entry in files {
@@ -174,6 +185,8 @@ fn run_audit(log_path: Path, folder: Path, markers: Markers, partition: Form?) -
     identical(one, markers) and identical(other, partition)
   }
 
+  // The commit log can take long to read, and the folder may change meanwhile.
+  claim before read_commit_log { outputs.versions_of returned _ }
   claim before scan_files { outputs.versions_of returned _ }
   claim before outputs.check_unchanged(path, _, expected) {
     path == folder and any scan_files(_, files, _, _) returned _ {

@@ -464,6 +464,63 @@ test "a subfolder that's swapped out and back can't hide a replay" with scenario
   })
 }
 
+// Each makes a path lead to another file, and touches neither file.
+table Swap      | one: Literal | other: Literal {
+  nested_folder | "a/out/s/t"  | "b/out/s/t"
+  whole_folder  | "a/out"      | "b/out"
+  folder_link   | "out"        | "other-out"
+  log_folder    | "a/commits"  | "b/commits"
+  log_link      | "log"        | "other-log"
+}
+
+fn Swap.apply(self) { swap_names("{@one}", "{@other}") }
+
+test "a verdict is of the files that the audit began with, whatever is swapped in meanwhile"
+    with scenarios {
+  set_time_limit(120s)
+  swap = each(Swap.all)
+
+  // The files are all of one age. The stand-in has the same size too, or else another name.
+  stand_in = each("b/out/s/t/part-2", "b/out/s/t/part-3")
+  files = [
+    ("a/commits/log", "{a} w1\n".bytes),
+    ("a/out/part-1", "WATERMARK w1".bytes),
+    ("a/out/s/t/part-2", b.bytes),
+    ("b/commits/log", "{b} w1\n".bytes),
+    ("b/out/part-1", "WATERMARK w1".bytes),
+    (stand_in, a.bytes),
+    ("bad-log", "-".bytes),
+  ]
+  scenarios.run(main, autostart: false, files: files, () => {
+    file_details.make_symlink("a/out", "out")
+    file_details.make_symlink("b/out", "other-out")
+    file_details.make_symlink("a/commits/log", "log")
+    file_details.make_symlink("b/commits/log", "other-log")
+    undisturbed = run_command("log out")
+    expect undisturbed.exit_code == 1
+
+    // An audit has begun once it has looked at the commit log, which it does first. It has to know
+    // the folder's files by the time that it reads a line, since reading them all can take long.
+    before = sim.file_operations()
+    expect run_command("bad-log out").stderr.contains("line 1 of the commit log")
+    begun_at = if swap is :log_folder | :log_link { 2 } else { sim.file_operations() - before }
+
+    for at in begun_at..100 {
+      for gap in 1..100 {
+        (result, swaps) = run_with_two_changes("log out", at, gap, () => swap.apply())
+        expect result == undisturbed or (result.exit_code == 2 and result.stdout == "")
+        if swaps == 0 { return }
+        if swaps == 1 {
+          swap.apply()
+          break
+        }
+      }
+    }
+
+    panic("the command has more file operations than were tried")
+  })
+}
+
 test "a key that's committed during the audit isn't called uncommitted" with scenarios {
   c = "c".repeat(32)
   command = each("log out", "link out")
