@@ -21,7 +21,7 @@ It exits with 0 if all is well, 1 if it found something wrong, and 2 if the audi
 - **An uncommitted key** is only seen if no other hex digit touches it, so `id=KEY` will do, but `idKEY` and `id%3DKEY` won't, and the audit can pass with those.
 - **A watermark record** is a line `WATERMARK WINDOW`, with nothing else on it, unless `--watermark` gives another form. The window's keys belong after it, so a pipeline that writes it as a trailer has every key called early. Each window needs its own, since a later window's doesn't close it.
 
-The commit log and the output files have to stay as they are until the audit ends.
+The commit log and the output files have to stay as they are until the audit ends, or it stops with exit code 2. The audit begins by opening the commit log and listing the folder, and a verdict is about those files and no others. So it also stops if it comes to read a file whose subfolder has been swapped for another, even if that's swapped back later. A file that comes and goes without being read needn't stop it.
 
 It's meant for thousands of keys, and takes about 3 KB of memory for each. With 10,000 keys, it read 1 GB in 4 seconds. A million keys took 3 GB, and three million were refused.
 
@@ -90,7 +90,7 @@ These are proved of the rest of the command:
 - A line of the commit log adds the commit that it spells, and no other. It's refused only if it's malformed or gives a key a second window, and a refusal stops the audit.
 - Parsing a key's hex text and printing it back gives the same text in lowercase.
 - Which forms are valid, and which name each picks, is exactly as described above. With `--partition`, two files share a stream exactly when the form picks the same name from their paths.
-- There's a verdict only if every file that the folder's listing gave, apart from the commit log, was opened and passed the check for refused kinds, and no read failed.
+- There's a verdict only if every file that the folder's listing gave, apart from the commit log, was opened, still had the inode, size and modification time that the listing gave, and passed the check of its first bytes and its name, and no read failed. That listing is made before the commit log is read.
 - The report has one line for each key that's wrong, which begins with its group and the key. Then come the partitions' lines, and a summary with the verdict and the number of keys in each group. No file's or window's name can add a line.
 - A failed report's first line is always recognized as a finding, and a line that's recognized as one is never counted as output.
 - Without `--partition` there are no partitions' lines. With it, their counts of clean and early keys add up to the summary's, and their counts of files to the number that were read.
@@ -102,11 +102,11 @@ These are only tested:
 - Splitting the commit log and the files into lines, and handing on each line, in order and as part of the right file. The proofs begin at those lines.
 - Listing the subfolders, recognizing the commit log among the files, refusing links, and the order of the files.
 - Recognizing a file of a refused kind, by its first bytes, its name or its lines.
-- Noticing that the commit log, a file or the folder changed during the audit. The tests make a change before each of the command's file operations. One that keeps a file's size and both its modification and status-change times isn't noticed, as can happen within a tick of the disk's clock or through a memory mapping.
+- Noticing that the commit log, a file or the folder changed during the audit. The tests make a change before each of the command's file operations, and swap a folder or a link out and back at each pair of them. A change that keeps a file's size and both its modification and status-change times isn't noticed, as can happen within a tick of the disk's clock or through a memory mapping.
 - The rest of a finding's line: its window, its places, its count of copies and its partition.
 - Which partition's line a file or a key is counted in, and those lines' names and order.
 - The order of the uncommitted findings, and the summary's count of files.
 - Reading the command line: taking each form as it was typed, and refusing a bad form, an empty TEXT, or a second `--watermark` or `--partition`.
 - That valid input gets a verdict at all, and isn't refused as having too many keys.
 
-The tests compare the whole report and the exit code with a plain model's, on generated commit logs and folders, with and without the options. They also fail each disk call in turn, and run the built program on 50,000 keys.
+The tests compare the whole report and the exit code with a plain model's, on generated commit logs and folders, with and without the options. They also fail each disk call in turn, and run the built program on 50,000 keys and on what the real compressors write.

@@ -75,10 +75,10 @@ data BadCommit { line: Int, problem: commit_log.Problem }
 data CommitLogChanged {}
 data SavedReport { name: Text }
 
-fn read_commit_log(path: Path) -> CommitLog {
+fn read_commit_log(file: io.File) -> CommitLog {
   // A line that's refused or can't be read isn't passed over.
   claim if succeeds {
-    any io.reader(opened) returned _ { opened == path }
+    any io.File.reader(opened, _, _) returned _ { identical(opened, file) }
   }
 
   claim if succeeds {
@@ -86,7 +86,7 @@ fn read_commit_log(path: Path) -> CommitLog {
   }
 
   var log = CommitLog.new(), number = 0
-  io.reader(path).each_line(line => {
+  file.reader().each_line(line => {
     number += 1
     log.add_line(line) catch problem { fail BadCommit { line: number, problem } }
   })
@@ -151,7 +151,10 @@ fn scan_files(log: CommitLog, files: [io.WalkEntry], markers: Markers, partition
 
   var progress = Audit.new(log, markers, streams.assign(files.map(file => file.name), partition))
   for entry in files {
+    // A folder on the way may have been swapped for another, and be back by the last listing. Only
+    // the inode tells two files of one size and age apart, so this doesn't compare versions.
     file = io.open(entry.path)
+    if file.stat() != entry.stat { fail outputs.FolderChanged {} }
     encoding.check_searchable(file, entry.name)
     file.fail_if_changed(() => file.each_line(line => {
       if report.is_finding(line) { fail SavedReport { name: entry.name } }
@@ -177,8 +180,11 @@ fn run_audit(log_path: Path, folder: Path, markers: Markers, partition: Form?) -
 
   // The scan is of this commit log and of all this folder's files, which are checked afterward.
   claim before scan_files(log, files, _, _) {
-    (any read_commit_log(path) returned commits { path == log_path and identical(commits, log) })
-      and any outputs.list(path, _) returned listed { path == folder and identical(listed, files) }
+    (any io.open(path) returned opened {
+      path == log_path and any read_commit_log(file) returned commits {
+        identical(file, opened) and identical(commits, log)
+      }
+    }) and any outputs.list(path, _) returned listed { path == folder and identical(listed, files) }
   }
 
   claim before scan_files(_, _, one, other) {
@@ -198,10 +204,11 @@ fn run_audit(log_path: Path, folder: Path, markers: Markers, partition: Form?) -
 
   claim before io.write_stdout { outputs.check_unchanged returned _ }
 
-  log_version = file_version.of(log_path)  // A pipe has none, and its bytes can't change.
-  log = read_commit_log(log_path)
+  log_file = io.open(log_path)
+  log_version = file_version.of_open(log_file)  // A pipe has none, and its bytes can't change.
   files = outputs.list(folder, log_path)
   versions = outputs.versions_of(files)
+  log = read_commit_log(log_file)
   found = scan_files(log, files, markers, partition).ledger
   if file_version.of(log_path) != log_version { fail CommitLogChanged {} }
   outputs.check_unchanged(folder, log_path, versions)
