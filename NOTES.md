@@ -1,8 +1,5 @@
 # Notes
 
-## Open questions about the spec
-- Should `--ignore-after` pass over a committed key too? Its ticket says that any run of exactly 32 hex digits straight after a TEXT is in no finding and no count. But then a replay in that field would pass, against rule 2, and so would a key that's printed there too soon and again later, against rule 3. So a committed key counts there, as it does anywhere. A job that repeats a record's key as its trace id still has duplicated keys, and a key that's printed only in that field is clean or early, since a missing key is one that never appears.
-
 ## Rules that must always hold
 1. Every committed key lands in exactly one group: clean, duplicated, missing or early. A key that's both duplicated and early is duplicated.
 2. A key is duplicated exactly when it occurs at two or more positions that don't overlap.
