@@ -90,7 +90,7 @@ These are proved of the rest of the command:
 - A line of the commit log adds the commit that it spells, and no other. It's refused only if it's malformed or gives a key a second window, and a refusal stops the audit.
 - Parsing a key's hex text and printing it back gives the same text in lowercase.
 - Which forms are valid, and which name each picks, is exactly as described above. With `--partition`, two files share a stream exactly when the form picks the same name from their paths.
-- There's a verdict only if every file that the folder's listing gave, apart from the commit log, was opened, still had the inode, size and modification time that the listing gave, and passed the check of its first bytes and its name, and no read failed. That listing is made before the commit log is read.
+- There's a verdict only if every file that the folder's listing gave, apart from the commit log, was opened, still had the inode, size and modification time that the listing gave, and passed the check of its first bytes and its name, and no read failed.
 - The report has one line for each key that's wrong, which begins with its group and the key. Then come the partitions' lines, and a summary with the verdict and the number of keys in each group. No file's or window's name can add a line.
 - A failed report's first line is always recognized as a finding, and a line that's recognized as one is never counted as output.
 - Without `--partition` there are no partitions' lines. With it, their counts of clean and early keys add up to the summary's, and their counts of files to the number that were read.

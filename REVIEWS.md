@@ -1,4 +1,5 @@
 # Reviews
+Each describes the program as it was then. The four bugs below have since been fixed, a saved report is now refused, and the owner has settled that a committed key counts after `--ignore-after`.
 
 ## 2027-01-07, of ac7e6a8
 
