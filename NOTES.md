@@ -30,9 +30,9 @@
 - Hidden files are read too. If the commit log is inside the folder, it's skipped.
 - An entry that isn't a regular file or a folder, such as a link, stops the audit with exit code 2. So does a file that can't be read.
 - If a folder has several files of a refused kind, only the first in reading order is named. Its path is quoted unless it's one plain word, and is cut short after about 1,000 bytes.
-- An output file that's changed, added, removed or renamed during the audit stops it with exit code 2, unless it comes and goes without being read. So does a change to the commit log, unless that's a pipe. A change is seen by the file's size, modification time and status-change time, so a `chmod` or a new hard link counts too.
+- An output file that's changed, added, removed or renamed during the audit stops it with exit code 2, unless it comes and goes without being read. So does a change to the commit log, unless that's a pipe. A change is seen by the file's inode, size, modification time and status-change time, so a `chmod` or a new hard link counts too.
 - The folder is listed before the commit log is read, so the output has to be complete even while a piped commit log is still arriving.
-- An output file has to have the inode that it was listed with when it's opened. So a file system that renumbers untouched files in between, as some FUSE and FAT mounts can, gives exit code 2.
+- A file system that changes the inode of an untouched file during the audit, as some FUSE and FAT mounts can, stops it too.
 - Findings are listed as duplicated, missing and early, each in the commit log's order, and then uncommitted, in the order found. Each gives the key's first two places and counts the others. Columns count bytes, and a byte-order mark at the start of a file is ignored.
 - An early key's line gives the first watermark of its window in its own stream. If there's none, it says so, and with `--partition` adds `in partition NAME` or `in that file`.
 - With `--partition`, each partition has a line between the findings and the summary, in the order of their first files, and then the files that don't match have one together. A duplicated key is counted in none. A partition's name is shown as a file's is, with U+FFFD for a control character or a byte that isn't UTF-8.

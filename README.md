@@ -102,7 +102,7 @@ These are only tested:
 - Splitting the commit log and the files into lines, and handing on each line, in order and as part of the right file. The proofs begin at those lines.
 - Listing the subfolders, recognizing the commit log among the files, refusing links, and the order of the files.
 - Recognizing a file of a refused kind, by its first bytes, its name or its lines.
-- Noticing that the commit log, a file or the folder changed during the audit. The tests make a change before each of the command's file operations, and swap a folder or a link out and back at each pair of them. A change that keeps a file's size and both its modification and status-change times isn't noticed, as can happen within a tick of the disk's clock or through a memory mapping.
+- Noticing that the commit log, a file or the folder changed during the audit. The tests make a change before each of the command's file operations, and swap a folder or a link out and back at each pair of them. A change that keeps a file's inode, its size and both its modification and status-change times isn't noticed, as can happen within a tick of the disk's clock or through a memory mapping.
 - The rest of a finding's line: its window, its places, its count of copies and its partition.
 - Which partition's line a file or a key is counted in, and those lines' names and order.
 - The order of the uncommitted findings, and the summary's count of files.

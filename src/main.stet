@@ -151,8 +151,7 @@ fn scan_files(log: CommitLog, files: [io.WalkEntry], markers: Markers, partition
 
   var progress = Audit.new(log, markers, streams.assign(files.map(file => file.name), partition))
   for entry in files {
-    // A folder on the way may have been swapped for another, and be back by the last listing. Only
-    // the inode tells two files of one size and age apart, so this doesn't compare versions.
+    // A folder on the way may have been swapped for another, and be back by the last listing.
     file = io.open(entry.path)
     if file.stat() != entry.stat { fail outputs.FolderChanged {} }
     encoding.check_searchable(file, entry.name)

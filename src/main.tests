@@ -838,11 +838,7 @@ fn Rewrite.apply(self, path: Path, text: Str) {
   }
 }
 
-test "a verdict is never of a mixture of the inputs before and after a change" (
-  before: Inputs,
-  after: Inputs,
-  rewrite: Rewrite,
-) with scenarios {
+fn expect_no_mixture(before: Inputs, after: Inputs, rewrite: Rewrite) {
   scenarios.run(main, autostart: false, () => {
     io.make_folders("out")
     for operation in 1..100 {
@@ -866,6 +862,21 @@ test "a verdict is never of a mixture of the inputs before and after a change" (
 
     panic("the command has more file operations than were tried")
   })
+}
+
+test "a verdict is never of a mixture of the inputs before and after a change" (
+  before: Inputs,
+  after: Inputs,
+  rewrite: Rewrite,
+) with scenarios {
+  expect_no_mixture(before, after, rewrite)
+}
+
+// A rename gives the file that it replaces the same status-change time as the new one.
+test "a commit log that's replaced by one of its size and age isn't taken for it" with scenarios {
+  before = Inputs { commits_first_key: false, parts: [:blank, :blank, :blank] }
+  after = Inputs { commits_first_key: true, parts: [:blank, :blank, :second_key] }
+  expect_no_mixture(before, after, :by_rename)
 }
 
 const k1 = "7c4e1a90d2b64f35b8a07e6d5c4b3a29"
