@@ -3,16 +3,13 @@
 ## Rules that must always hold
 1. Every committed key lands in exactly one group: clean, duplicated, missing or early. A key that's both duplicated and early is duplicated.
 2. A key is duplicated exactly when it occurs at two or more positions that don't overlap.
-3. A key that's printed before its window's watermark record is never called clean, and nor is one that's never printed.
+3. A key is clean only if it's printed, and a watermark record of its window comes before it in its own stream.
 4. Parsing a key's hex text and printing it back gives the same text, in lowercase.
 5. No key is counted both as committed and as uncommitted.
-6. The audit passes only if every output file was read and nothing was wrong.
-7. A folder with a file of a refused kind, as README.md lists them, never gets a verdict, wherever that file is in it. No other file is refused for its contents or its name.
-8. With `--partition`, a key is clean only if a watermark of its window comes before it in its own stream.
-9. Adding `--partition` can only turn clean keys into early ones. The partitions' lines add up to the summary's counts of files, clean keys and early keys.
-10. An uncommitted key that's listed without `--ignore-after` is listed with it, unless each of its places comes straight after a TEXT. Without the option, no place is ignored.
-11. A failed audit's report, saved as a file of its own in the folder, never makes a later audit pass.
-12. A verdict is about the files that were in the folder when the audit began, and no others.
+6. A verdict is about the files that were in the folder when the audit began, and no others. It's a pass only if every one of them was read and nothing was wrong.
+7. A folder with a file of a refused kind, as README.md lists them, never gets a verdict, wherever that file is in it. A failed audit's report, saved as a file of its own, is always such a file. No other file is refused for its contents or its name.
+8. Adding `--partition` can only turn clean keys into early ones. The partitions' lines add up to the summary's counts of files, clean keys and early keys.
+9. An uncommitted key that's listed without `--ignore-after` is listed with it, unless each of its places comes straight after a TEXT.
 
 ## Other rules that a user would notice
 - Files are read in order of name, and a watermark also covers the later files of its stream. The folder is one stream, unless there's `--partition FORM`. Then each partition is a stream, and so is each file whose path doesn't match. Only early keys are judged by stream.
