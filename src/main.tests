@@ -2,100 +2,81 @@
 import codec
 import file_details
 import printf
-import shlex
 import sim
 import system { FakeDisk }
 import tasks
 import server/scenarios { CommandResult, run_command, start_command, write_file }
 import ./encoding { Unsearchable }
+import ./helpers {
+  by_task, commits_to, expect_audit, failed, has_no_verdict, json_form, json_watermark, k1, k2, k3,
+  k4, k5, log_of, log_text, output, passed, refused, with_files, with_passing_job,
+}
 import ./model
 
-const a = "0123456789abcdef0123456789abcdef"
-const b = "fedcba9876543210fedcba9876543210"
-
-// The machine starts with a commit log and outputs that pass.
-fn with_tool(scene: fn()) {
-  log = "{a} w1\n{b} w2\n"
-  first = "WATERMARK w1\r\nid={a}\r\nWATERMARK w2"
-  files = [("log", log.bytes), ("out/part-1", first.bytes), ("out/part-2", b.bytes)]
-  scenarios.run(main, autostart: false, files: files, scene)
-}
-
-fn passed(files: Int) -> CommandResult {
-  CommandResult {
-    stdout: "PASS: 2 committed (2 clean, 0 duplicated, 0 missing, 0 early), 0 uncommitted, {files} files read\n",
-  }
-}
-
-fn refused(message: Str) -> CommandResult {
-  CommandResult { exit_code: 2, stderr: "audit-once: {message}\n" }
-}
-
 test "a watermark covers the files after it" with scenarios {
-  with_tool(() => { expect run_command("log out") == passed(2) })
+  with_passing_job(() => { expect run_command("log out") == passed(keys: 2, files: 2) })
 }
 
 test "part-10 is read after part-9" with scenarios {
-  with_tool(() => {
+  with_passing_job(() => {
     write_file("out/part-1", "")
     write_file("out/part-2", "")
     write_file("out/part-9", "WATERMARK w1\nWATERMARK w2\n")
-    write_file("out/part-10", "{a} {b}")
-    expect run_command("log out") == passed(4)
+    write_file("out/part-10", "{k1} {k2}")
+    expect run_command("log out") == passed(keys: 2, files: 4)
   })
 }
 
 test "a replay is found, even in a hidden subfolder" with scenarios {
-  with_tool(() => {
-    write_file("out/.retry/part-1", "again {a}")
-    expect run_command("log out") == CommandResult {
-      exit_code: 1,
-      stdout: "duplicated {a} window w1, at .retry/part-1:1:7 and part-1:2:4\n"
-        + "FAIL: 2 committed (1 clean, 1 duplicated, 0 missing, 0 early), 0 uncommitted, 3 files read\n",
-    }
+  with_passing_job(() => {
+    write_file("out/.retry/part-1", "again {k1}")
+    expect run_command("log out") == failed([
+      "duplicated {k1} window w1, at .retry/part-1:1:7 and part-1:2:4",
+      "FAIL: 2 committed (1 clean, 1 duplicated, 0 missing, 0 early), 0 uncommitted, 3 files read",
+    ])
   })
 }
 
 test "a commit log inside the folder isn't read as output" with scenarios {
-  with_tool(() => {
-    write_file("out/log", "{a} w1\n{b} w2\n")
-    expect run_command("out/log out") == passed(2)
+  with_passing_job(() => {
+    write_file("out/log", log_of([k1], w2: [k2]))
+    expect run_command("out/log out") == passed(keys: 2, files: 2)
   })
 }
 
 test "input that can't be used gives no verdict" with scenarios {
-  with_tool(() => {
+  with_passing_job(() => {
     expect run_command("x out") == refused("\"x\": no such file or folder")
     expect run_command("log x") == refused("\"x\": no such file or folder")
     expect run_command("log").exit_code == 2
 
-    write_file("log", "{a} w1\n\n{b[1..]} w2\n")
+    write_file("log", "{k1} w1\n\n{k2[1..]} w2\n")
     expect run_command("log out")
       == refused("line 3 of the commit log: the key isn't 32 hex digits")
   })
 }
 
 test "a folder that can't be listed in full gives no verdict" with scenarios {
-  with_tool(() => {
-    write_file("out/part-3", a)
+  with_passing_job(() => {
+    write_file("out/part-3", k1)
     scenarios.main_host().edit_disk((edit disk) => { disk.denied = ["out/part-3"] })
     expect run_command("log out") == refused("\"out\": access is denied")
   })
 }
 
 test "a disk that fails at any point gives no verdict" with scenarios {
-  with_tool(() => {
+  with_passing_job(() => {
     for call in 0..100 {
       scenarios.main_host().edit_disk((edit disk) => { disk.failing_calls = [call] })
       result = run_command("log out")
       var has_failed = false
       scenarios.main_host().edit_disk((edit disk) => { has_failed = disk.failing_calls.is_empty() })
       if not has_failed {
-        expect call > 0 and result == passed(2)
+        expect call > 0 and result == passed(keys: 2, files: 2)
         return
       }
 
-      expect result.exit_code == 2 and result.stdout == ""
+      expect has_no_verdict(result)
     }
 
     panic("the command makes more calls than were tried")
@@ -103,32 +84,32 @@ test "a disk that fails at any point gives no verdict" with scenarios {
 }
 
 test "a key is found wherever a read of its file ends" with scenarios {
-  with_tool(() => {
+  with_passing_job(() => {
     // Records of 33 bytes put a key across every boundary that's a power of two.
-    write_file("out/part-2", "{b}\n".repeat(5000))
+    write_file("out/part-2", "{k2}\n".repeat(5000))
     expect run_command("log out").stdout.lines()[0]
-      == "duplicated {b} window w2, at part-2:1:1 and part-2:2:1 and 4998 more"
+      == "duplicated {k2} window w2, at part-2:1:1 and part-2:2:1 and 4998 more"
   })
 }
 
 test "a replay is found in a line that isn't UTF-8" with scenarios {
-  with_tool(() => {
-    write_file("out/part-3", concat(["caf", [u8(0xe9), 0], a]))
+  with_passing_job(() => {
+    write_file("out/part-3", concat(["caf", [u8(0xe9), 0], k1]))
     expect run_command("log out").stdout.lines()[0]
-      == "duplicated {a} window w1, at part-1:2:4 and part-3:1:6"
+      == "duplicated {k1} window w1, at part-1:2:4 and part-3:1:6"
   })
 }
 
 test "a byte-order mark hides neither a commit nor a watermark" with scenarios {
-  with_tool(() => {
-    write_file("log", "\u{feff}{a} w1\r\n{b} w2")
-    write_file("out/part-2", "\u{feff}WATERMARK w2\n{b}")
-    write_file("out/part-1", "\u{feff}WATERMARK w1\n{a}")
-    expect run_command("log out") == passed(2)
+  with_passing_job(() => {
+    write_file("log", "\u{feff}{k1} w1\r\n{k2} w2")
+    write_file("out/part-2", "\u{feff}WATERMARK w2\n{k2}")
+    write_file("out/part-1", "\u{feff}WATERMARK w1\n{k1}")
+    expect run_command("log out") == passed(keys: 2, files: 2)
   })
 }
 
-// What each tool wrote for a line with the key `a`, or for no input.
+// What each tool wrote for a line with one key, or for no input.
 table Compressed | hex: Str {
   gzip           | "1f8b08000000000000033330343236313533b7b04c4c4a4e494d3340e3730100217218d521000000"
   zstd           | "28b52ffd2421bd000088303132333435363738396162636465660a010006994b5a22a94e"
@@ -151,14 +132,14 @@ table Compressed | hex: Str {
 test "a compressed file gives no verdict, whatever its name" with scenarios {
   name = each("part-0", "part-3.txt", "retry/part-1.gz")
   contents = codec.from_hex(each(Compressed.all).hex) else panic("the samples are hex")
-  with_tool(() => {
+  with_passing_job(() => {
     write_file("out/{name}", contents)
     expect run_command("log out") == refused("the output {name} is compressed, so unpack it first")
   })
 }
 
 test "a zip file that's split is refused by its first piece" with scenarios {
-  with_tool(() => {
+  with_passing_job(() => {
     write_file("out/part-3.z01", "PK\u{7}\u{8}PK\u{3}\u{4}\u{14}\0\0\0\u{8}\0Fu")
     write_file("out/part-3.zip", `[H\p$w^G@`)
     expect run_command("log out")
@@ -180,8 +161,8 @@ fn WideEncoding.encode(self, text: Str) -> List<u8> {
 test "a replay in UTF-16 or UTF-32 gives no verdict" (text: Text) with scenarios {
   // Such a file is known by its byte-order mark, or else by the ASCII that it starts with.
   start = each("\u{feff}", "id=", "\r\n", "\u{1b}[32mid=", "\u{1e}\{\"id\":")
-  contents = each(WideEncoding.all).encode("{start}{text} {a}")
-  with_tool(() => {
+  contents = each(WideEncoding.all).encode("{start}{text} {k1}")
+  with_passing_job(() => {
     write_file("out/part-3", contents)
     expect run_command("log out")
       == refused("the output part-3 is in UTF-16 or UTF-32, so convert it to UTF-8 first")
@@ -206,7 +187,7 @@ test "wide text with no mark is refused exactly if it starts with two ASCII char
 
 test "a log is searched, wherever a crash left a run of zeros in its start"
     with Fs, Disk, FileInfo, FileControl = FakeDisk.new() {
-  text = each("WATERMARK w1", "\u{1b}[32mid={a}")
+  text = each("WATERMARK w1", "\u{1b}[32mid={k1}")
   for from in 0..=10 {
     for to in from..=10 {
       Fs.files["part"] = concat([text[..from], "\0".repeat(to - from), text[to..]])
@@ -231,9 +212,9 @@ test "a replay in UTF-8 is found, however its file starts" (text: Text) with sce
     "\u{1b}[32m",
     "\u{1b}\0\0\0\0\0\0\0",
   )
-  with_tool(() => {
-    write_file("out/part-3", "{start}{printf.replace_control_chars(text)} {a}")
-    expect run_command("log out").stdout.starts_with("duplicated {a} window w1, at part-1:2:4 and")
+  with_passing_job(() => {
+    write_file("out/part-3", "{start}{printf.replace_control_chars(text)} {k1}")
+    expect run_command("log out").stdout.starts_with("duplicated {k1} window w1, at part-1:2:4 and")
   })
 }
 
@@ -257,7 +238,7 @@ table Packed | path: Str        | contents: Str {
 
 test "a packed file gives no verdict, beside correct ones or alone" with scenarios {
   file = each(Packed.all)
-  with_tool(() => {
+  with_passing_job(() => {
     write_file("out/{file.path}", file.contents)
     expect run_command("log out") == refused_as_packed(file.path)
 
@@ -268,42 +249,40 @@ test "a packed file gives no verdict, beside correct ones or alone" with scenari
 }
 
 test "text that merely begins as Parquet, Avro or ORC does is audited" with scenarios {
-  c = "c".repeat(32)
-  with_tool(() => {
-    write_file("log", "{a} w1\n{b} w1\n{c} w1\n")
+  with_passing_job(() => {
+    write_file("log", log_of([k1, k2, k3]))
     write_file("out/part-1", "WATERMARK w1\n")
-    write_file("out/part-2", "PAR1\tid={a}\n")
-    write_file("out/part-3", "ORC\r\nid={b}\r\n")
-    write_file("out/part-4", "Object 1\u{1}{c}\n")
-    write_file("out/part-5", "ORCHARD {a}\n")
-    expect run_command("log out") == CommandResult {
-      exit_code: 1,
-      stdout: "duplicated {a} window w1, at part-2:1:9 and part-5:1:9\n"
-        + "FAIL: 3 committed (2 clean, 1 duplicated, 0 missing, 0 early), 0 uncommitted, 5 files read\n",
-    }
+    write_file("out/part-2", "PAR1\tid={k1}\n")
+    write_file("out/part-3", "ORC\r\nid={k2}\r\n")
+    write_file("out/part-4", "Object 1\u{1}{k3}\n")
+    write_file("out/part-5", "ORCHARD {k1}\n")
+    expect run_command("log out") == failed([
+      "duplicated {k1} window w1, at part-2:1:9 and part-5:1:9",
+      "FAIL: 3 committed (2 clean, 1 duplicated, 0 missing, 0 early), 0 uncommitted, 5 files read",
+    ])
   })
 }
 
 test "checksums, zeros and a folder that's named as compressed are audited" with scenarios {
-  with_tool(() => {
+  with_passing_job(() => {
     write_file("out/.part-1.snappy.crc", "crc\0\0\0\u{2}\0\u{12}4Vx")
     write_file("out/_SUCCESS", "")
     write_file("out/part-2", "\0".repeat(12))
-    write_file("out/unpacked.snappy/part-1", "id={b}\n")
-    expect run_command("log out") == passed(5)
+    write_file("out/unpacked.snappy/part-1", "id={k2}\n")
+    expect run_command("log out") == passed(keys: 2, files: 5)
   })
 }
 
 test "a commit log inside the folder is skipped, even if it's named as compressed" with scenarios {
-  with_tool(() => {
-    write_file("out/commits.br", "{a} w1\n{b} w2\n")
-    expect run_command("out/commits.br out") == passed(2)
+  with_passing_job(() => {
+    write_file("out/commits.br", log_of([k1], w2: [k2]))
+    expect run_command("out/commits.br out") == passed(keys: 2, files: 2)
   })
 }
 
 test "a failed read isn't taken for the end of a file"
     with Fs, Disk, FileInfo, FileControl = FakeDisk.new() {
-  Fs.files["out/part-1"] = copy a.bytes
+  Fs.files["out/part-1"] = copy k1.bytes
   files = outputs.list("out", "log")
 
   // The first read is of the file's encoding, and the second is of its lines.
@@ -313,13 +292,13 @@ test "a failed read isn't taken for the end of a file"
 }
 
 // Audits once for each of the command's file operations, with `change` made just before that one.
-// Each audit starts with a replay of the key `a` in part-3. Returns the results in order, without
+// Each audit starts with a replay of k1 in part-3. Returns the results in order, without
 // any that's the same as the one before it.
 fn results_when_interrupted(change: concurrent fn()) -> List<CommandResult> {
   var results = List<CommandResult>()
-  with_tool(() => {
+  with_passing_job(() => {
     for operation in 1..100 {
-      write_file("out/part-3", a)
+      write_file("out/part-3", k1)
       scenarios.remove_file("out/part-4")
       (result, changed) =
         sim.pause_at_file_operation(operation, 1m, () => run_command("log out"), _ => change())
@@ -336,11 +315,10 @@ fn results_when_interrupted(change: concurrent fn()) -> List<CommandResult> {
 }
 
 fn replayed_in(name: Str, files: Int) -> CommandResult {
-  CommandResult {
-    exit_code: 1,
-    stdout: "duplicated {a} window w1, at part-1:2:4 and {name}:1:1\n"
-      + "FAIL: 2 committed (1 clean, 1 duplicated, 0 missing, 0 early), 0 uncommitted, {files} files read\n",
-  }
+  failed([
+    "duplicated {k1} window w1, at part-1:2:4 and {name}:1:1",
+    "FAIL: 2 committed (1 clean, 1 duplicated, 0 missing, 0 early), 0 uncommitted, {files} files read",
+  ])
 }
 
 fn folder_changed() -> CommandResult { refused("the output folder changed during the audit") }
@@ -358,12 +336,12 @@ fn refusals(is_shorter: Bool) -> List<CommandResult> {
 test "a file that changes while it's read gives no verdict" with scenarios {
   size = each(1, 32, 100)  // It shrinks, keeps its size or grows.
   expect results_when_interrupted(() => write_file("out/part-3", "-".repeat(size)))
-    == [passed(3)] + refusals(size < 32)
+    == [passed(keys: 2, files: 3)] + refusals(size < 32)
 }
 
 test "a file that's rotated during the audit can't hide a replay" with scenarios {
   results = results_when_interrupted(() => {
-    write_file("out/part-4", a)
+    write_file("out/part-4", k1)
     write_file("out/part-3", "")
   })
 
@@ -383,10 +361,10 @@ fn write_backdated(path: Path, text: Str) {
 }
 
 test "two files of one size and age that swap names can't hide a replay" with scenarios {
-  with_tool(() => {
+  with_passing_job(() => {
     for operation in 1..100 {
       write_backdated("out/part-3", "-".repeat(32))
-      write_backdated("out/part-4", a)
+      write_backdated("out/part-4", k1)
       (result, changed) = sim.pause_at_file_operation(
         operation,
         1m,
@@ -399,7 +377,7 @@ test "two files of one size and age that swap names can't hide a replay" with sc
       )
 
       if changed is none { return }
-      expect result != passed(4)
+      expect result != passed(keys: 2, files: 4)
     }
 
     panic("the command has more file operations than were tried")
@@ -444,8 +422,8 @@ fn swap_names(one: Path, other: Path) {
 
 test "a subfolder that's swapped out and back can't hide a replay" with scenarios {
   set_time_limit(120s)
-  with_tool(() => {
-    write_file("out/s/part-2", a)
+  with_passing_job(() => {
+    write_file("out/s/part-2", k1)
     write_file("new/part-2", "")
     for at in 1..100 {
       for gap in 1..100 {
@@ -483,15 +461,15 @@ test "a verdict is of the files that the audit began with, whatever is swapped i
   // The files are all of one age. The stand-in has the same size too, or else another name.
   stand_in = each("b/out/s/t/part-2", "b/out/s/t/part-3")
   files = [
-    ("a/commits/log", "{a} w1\n".bytes),
+    ("a/commits/log", log_of([k1]).bytes),
     ("a/out/part-1", "WATERMARK w1".bytes),
-    ("a/out/s/t/part-2", b.bytes),
-    ("b/commits/log", "{b} w1\n".bytes),
+    ("a/out/s/t/part-2", k2.bytes),
+    ("b/commits/log", log_of([k2]).bytes),
     ("b/out/part-1", "WATERMARK w1".bytes),
-    (stand_in, a.bytes),
+    (stand_in, k1.bytes),
     ("bad-log", "-".bytes),
   ]
-  scenarios.run(main, autostart: false, files: files, () => {
+  with_files(files, () => {
     file_details.make_symlink("a/out", "out")
     file_details.make_symlink("b/out", "other-out")
     file_details.make_symlink("a/commits/log", "log")
@@ -508,7 +486,7 @@ test "a verdict is of the files that the audit began with, whatever is swapped i
     for at in begun_at..100 {
       for gap in 1..100 {
         (result, swaps) = run_with_two_changes("log out", at, gap, () => swap.apply())
-        expect result == undisturbed or (result.exit_code == 2 and result.stdout == "")
+        expect result == undisturbed or has_no_verdict(result)
         if swaps == 0 { return }
         if swaps == 1 {
           swap.apply()
@@ -522,29 +500,28 @@ test "a verdict is of the files that the audit began with, whatever is swapped i
 }
 
 test "a key that's committed during the audit isn't called uncommitted" with scenarios {
-  c = "c".repeat(32)
   command = each("log out", "link out")
-  with_tool(() => {
+  with_passing_job(() => {
     file_details.make_symlink("log", "link")
     for operation in 1..100 {
-      write_file("log", "{a} w1\n{b} w2\n")
+      write_file("log", log_of([k1], w2: [k2]))
       write_file("out/part-3", "")
       (result, changed) = sim.pause_at_file_operation(
         operation,
         1m,
         () => run_command(command),
         _ => {
-          write_file("log", "{a} w1\n{b} w2\n{c} w2\n")
-          write_file("out/part-3", c)
+          write_file("log", log_of([k1], w2: [k2, k3]))
+          write_file("out/part-3", k3)
         },
       )
 
       if changed is none {
-        expect result == passed(3)
+        expect result == passed(keys: 2, files: 3)
         return
       }
 
-      expect not result.stdout.contains("uncommitted {c}")
+      expect not result.stdout.contains("uncommitted {k3}")
     }
 
     panic("the command has more file operations than were tried")
@@ -552,7 +529,7 @@ test "a key that's committed during the audit isn't called uncommitted" with sce
 }
 
 test "a report that nobody receives isn't a pass" with scenarios {
-  with_tool(() => {
+  with_passing_job(() => {
     process = start_command("log out")
     process.close_output()
     expect process.wait_for_exit(1m) == 2
@@ -648,24 +625,6 @@ fn Piece.text(self) -> Text {
   }
 }
 
-// Runs the command on a machine that has only these files.
-fn expect_audit(
-  log: Str,
-  files: [model.OutputFile],
-  expected: CommandResult,
-  options: model.Options = model.Options {},
-) {
-  var arguments: List<Text> = ["log", "out"]
-  if options.watermark is some(form) { arguments.extend(["--watermark", form]) }
-  if options.partition is some(form) { arguments.extend(["--partition", form]) }
-  for text in options.ignore_after { arguments.extend(["--ignore-after", text]) }
-  scenarios.run(main, autostart: false, files: [("log", log.bytes)], () => {
-    scenarios.main_host().edit_disk((edit disk) => { disk.folders["out"] = true })
-    for file in files { write_file("out/{file.name}", file.text) }
-    expect run_command(shlex.join(arguments)) == expected
-  })
-}
-
 test "the whole report and the exit code match a plain model" (
   log_lines: List<(SampleKey, SampleWindow)>,
   contents: List<(SampleName, List<Piece>)>,
@@ -686,7 +645,7 @@ test "the whole report and the exit code match a plain model" (
 
   files = SampleName.all.filter_map(name => {
     (_, pieces) = try contents.first_where(((other, _)) => other == name)
-    model.OutputFile { name: name.text, text: pieces.map(piece => piece.text()).join("") }
+    output(name.text, pieces.map(piece => piece.text()).join(""))
   })
 
   // Each folder is audited with and without the options.
@@ -741,21 +700,21 @@ type SampleFiles = List<SampleFile> where 1 <= it.size <= 3
 test "a folder is refused if any of its files is packed, and is audited otherwise" (
   samples: SampleFiles,
 ) with scenarios {
-  scenarios.run(main, autostart: false, () => {
-    write_file("log", "{a} w1\n")
+  with_files([], () => {
+    write_file("log", log_of([k1]))
     var files = List<model.OutputFile>(), packed = List<Text>()
     for number, sample in samples {
       name = "{number}{sample.stem.text}{sample.ending.text}"
       start = codec.from_hex(sample.start.hex) else panic("the samples are hex")
-      contents = concat([start, sample.bytes.map(byte => u8(byte)), "\nWATERMARK w1\nid={a}\n"])
+      contents = concat([start, sample.bytes.map(byte => u8(byte)), "\nWATERMARK w1\nid={k1}\n"])
       write_file("out/{name}", contents)
-      files.push(model.OutputFile { name, text: contents.utf8_lossy() })
+      files.push(output(name, contents.utf8_lossy()))
       if model.is_packed(name, contents) { packed.push(name) }
     }
 
     expect run_command("log out") == match packed.first() {
       some(name) => refused_as_packed(name)
-      none => model.audit([model.Commit { key: a, window: "w1" }], files)
+      none => model.audit(commits_to("w1", [k1]), files)
     }
   })
 }
@@ -779,7 +738,7 @@ test "a correct pipeline passes, until one of its records is lost, repeated or m
       text.add("id={key}\n")
     }
 
-    files.push(model.OutputFile { name: "part-{number}", text })
+    files.push(output("part-{number}", text))
   }
 
   fault = if commits.is_empty() { Fault.no_fault } else { planted }
@@ -794,15 +753,15 @@ test "a correct pipeline passes, until one of its records is lost, repeated or m
 
   expected = model.audit(commits, files)
   expect (expected.exit_code == 0) == (fault is :no_fault)
-  expect_audit(commits.map(commit => "{commit.key} {commit.window}\n").join(""), files, expected)
+  expect_audit(log_text(commits), files, expected)
 }
 
 // Each is 32 bytes, so a file that goes from one to another keeps its size.
 table Record | text: Str {
   blank      | "--------------------------------"
   watermark  | "WATERMARK w1                    "
-  first_key  | "0123456789abcdef0123456789abcdef"
-  second_key | "fedcba9876543210fedcba9876543210"
+  first_key  | k1
+  second_key | k2
 }
 
 data Inputs { commits_first_key: Bool, parts: [Record; 3] }
@@ -811,19 +770,17 @@ data Inputs { commits_first_key: Bool, parts: [Record; 3] }
 type Rewrite = plain | in_place | by_rename
 
 fn Inputs.files(self) -> List<model.OutputFile> {
-  List.filled_by(3, i => model.OutputFile { name: "part-{i}", text: @parts[i].text })
+  List.filled_by(3, i => output("part-{i}", @parts[i].text))
 }
 
-fn Inputs.committed_key(self) -> Str {
-  if @commits_first_key { a } else { b }
+fn Inputs.commits(self) -> List<model.Commit> {
+  commits_to("w1", [if @commits_first_key { k1 } else { k2 }])
 }
 
-fn Inputs.audit(self) -> CommandResult {
-  model.audit([model.Commit { key: @committed_key(), window: "w1" }], @files())
-}
+fn Inputs.audit(self) -> CommandResult { model.audit(@commits(), @files()) }
 
 fn Inputs.write(self, rewrite: Rewrite) {
-  rewrite.apply("log", "{@committed_key()} w1\n")
+  rewrite.apply("log", log_text(@commits()))
   for file in @files() { rewrite.apply("out/{file.name}", file.text) }
 }
 
@@ -839,7 +796,7 @@ fn Rewrite.apply(self, path: Path, text: Str) {
 }
 
 fn expect_no_mixture(before: Inputs, after: Inputs, rewrite: Rewrite) {
-  scenarios.run(main, autostart: false, () => {
+  with_files([], () => {
     io.make_folders("out")
     for operation in 1..100 {
       before.write(:in_place)
@@ -855,9 +812,7 @@ fn expect_no_mixture(before: Inputs, after: Inputs, rewrite: Rewrite) {
         return
       }
 
-      expect result == before.audit()
-        or result == after.audit()
-        or (result.exit_code == 2 and result.stdout == "")
+      expect result == before.audit() or result == after.audit() or has_no_verdict(result)
     }
 
     panic("the command has more file operations than were tried")
@@ -879,23 +834,6 @@ test "a commit log that's replaced by one of its size and age isn't taken for it
   expect_no_mixture(before, after, :by_rename)
 }
 
-const k1 = "7c4e1a90d2b64f35b8a07e6d5c4b3a29"
-const k2 = "e5093b7ac1f8462d9b3a8c7d6e5f4012"
-const k3 = "b81d06f4937a42c5ae5f1b2c3d4e6f70"
-const k4 = "04d7f2c86e1b49a3857c9d0e1f2a3b4c"
-const k5 = "9f2b6c1d8e3a47d0b5c4a1e7f6d30982"
-const json_form = `"type":"watermark"*"window":"{name}"`
-
-fn json_watermark(window: Str) -> Text {
-  `{"type":"watermark","at":905,"window":"` + "{window}\"}\n"
-}
-
-fn output(name: Str, text: Str) -> model.OutputFile { model.OutputFile { name, text } }
-
-fn failed(lines: [Text]) -> CommandResult {
-  CommandResult { exit_code: 1, stdout: lines.join("\n") + "\n" }
-}
-
 test "with --watermark, only a line that matches the form closes a window" with scenarios {
   near_misses = """
     WATERMARK w1
@@ -911,7 +849,7 @@ test "with --watermark, only a line that matches the form closes a window" with 
     "early {k1} window w1, at part-1:5:4, and no watermark closes its window",
     "FAIL: 2 committed (1 clean, 0 duplicated, 0 missing, 1 early), 0 uncommitted, 2 files read",
   ])
-  expect_audit("{k1} w1\n{k2} w2\n", files, expected, model.Options { watermark: json_form })
+  expect_audit(log_of([k1], w2: [k2]), files, expected, model.Options { watermark: json_form })
 }
 
 test "keys on a watermark record count, apart from uncommitted ones in its name" with scenarios {
@@ -923,11 +861,11 @@ test "keys on a watermark record count, apart from uncommitted ones in its name"
     "FAIL: 2 committed (1 clean, 0 duplicated, 0 missing, 1 early), 2 uncommitted, 1 file read",
   ])
   options = model.Options { watermark: `closed={name}` }
-  expect_audit("{k1} w1\n{k2} w1\n", [output("part-1", text)], expected, options)
+  expect_audit(log_of([k1, k2]), [output("part-1", text)], expected, options)
 }
 
 test "an uncommitted key is listed if even one digit is outside the window's name" with scenarios {
-  with_tool(() => {
+  with_passing_job(() => {
     write_file("log", "")
     write_file("out/part-1", "")
     write_file("out/part-2", "<{k1}>")
@@ -940,14 +878,14 @@ test "an uncommitted key is listed if even one digit is outside the window's nam
 }
 
 test "a form can begin with a dash, and match a line that isn't UTF-8" with scenarios {
-  with_tool(() => {
-    write_file("out/part-1", concat(["--end:w1;", [u8(0xff)], "\n{a}\n--end:w2;"]))
-    expect run_command(`--watermark '--end:{name};' log out`) == passed(2)
+  with_passing_job(() => {
+    write_file("out/part-1", concat(["--end:w1;", [u8(0xff)], "\n{k1}\n--end:w2;"]))
+    expect run_command(`--watermark '--end:{name};' log out`) == passed(keys: 2, files: 2)
 
     // A window has to be UTF-8, so this isn't a watermark record.
-    write_file("out/part-3", concat(["--end:", [u8(0xff)], "{k1};"]))
+    write_file("out/part-3", concat(["--end:", [u8(0xff)], "{k3};"]))
     expect run_command(`--watermark '--end:{name};' log out`).stdout.lines()[0]
-      == "uncommitted {k1} at part-3:1:8"
+      == "uncommitted {k3} at part-3:1:8"
   })
 }
 
@@ -955,13 +893,11 @@ test "a bad form, or an option that's given twice, gives no verdict" with scenar
   option = each("--watermark", "--partition")
   value =
     each(`'WATERMARK {name}*'`, `'*{name}'`, "''", `'part-{name}-' ` + option + ` 'task={name}/'`)
-  with_tool(() => {
+  with_passing_job(() => {
     result = run_command("{option} {value} log out")
-    expect result.exit_code == 2 and result.stdout == "" and result.stderr.contains(option)
+    expect has_no_verdict(result) and result.stderr.contains(option)
   })
 }
-
-const by_task = `part-{name}-`
 
 test "a partition's files are one stream, even with others between them" with scenarios {
   event = `{"type":"event","window":"w1","id":"`
@@ -972,15 +908,13 @@ test "a partition's files are one stream, even with others between them" with sc
     output("hour=2/part-2-1", "{json_watermark("w2")}{event.replace("w1", "w2")}{k3}\"}\n"),
     output("hour=2/part-10-1", "{event}{k2}\"}\n"),
   ]
-  expected = CommandResult {
-    stdout: "partition 2: 2 files, 2 clean, 0 early\n"
-      + "partition 10: 2 files, 1 clean, 0 early\n"
-      + "no partition: 1 file, 0 clean, 0 early\n"
-      + "PASS: 3 committed (3 clean, 0 duplicated, 0 missing, 0 early), 0 uncommitted, 5 files read\n",
-  }
-
+  expected = passed(keys: 3, files: 5, partitions: [
+    "partition 2: 2 files, 2 clean, 0 early",
+    "partition 10: 2 files, 1 clean, 0 early",
+    "no partition: 1 file, 0 clean, 0 early",
+  ])
   options = model.Options { watermark: json_form, partition: by_task }
-  expect_audit("{k1} w1\n{k2} w1\n{k3} w2\n", files, expected, options)
+  expect_audit(log_of([k1, k2], w2: [k3]), files, expected, options)
 }
 
 test "only early keys are judged by partition" with scenarios {
@@ -1002,8 +936,7 @@ test "only early keys are judged by partition" with scenarios {
     "partition 01: 1 file, 0 clean, 1 early",
     "FAIL: 5 committed (1 clean, 1 duplicated, 1 missing, 2 early), 1 uncommitted, 4 files read",
   ])
-  log = [k1, k2, k3, k4, k5].map(key => "{key} w1\n").join("")
-  expect_audit(log, files, expected, model.Options { partition: by_task })
+  expect_audit(log_of([k1, k2, k3, k4, k5]), files, expected, model.Options { partition: by_task })
 }
 
 test "a file that doesn't match is a stream by itself" with scenarios {
@@ -1020,12 +953,12 @@ test "a file that doesn't match is a stream by itself" with scenarios {
     "FAIL: 3 committed (2 clean, 0 duplicated, 0 missing, 1 early), 0 uncommitted, 4 files read",
   ])
   options = model.Options { partition: `{name}/` }
-  expect_audit("{k1} w1\n{k2} w1\n{k3} w1\n", files, expected, options)
+  expect_audit(log_of([k1, k2, k3]), files, expected, options)
 }
 
 test "a file of a refused kind is still refused with the options" with scenarios {
   name = each("part-1-0.br", "unmatched.br")
-  with_tool(() => {
+  with_passing_job(() => {
     write_file("out/{name}", "")
     expect run_command("--watermark '{json_form}' --partition '{by_task}' log out")
       == refused_as_packed(name)
@@ -1066,8 +999,7 @@ test "a parallel job matches the model, and --partition clears no key" (job: Tas
   whole = model.Options { watermark: json_form }
   apart = model.Options { ..whole, partition: by_task }
   options = each(whole, apart)
-  log = commits.map(commit => "{commit.key} {commit.window}\n").join("")
-  expect_audit(log, files, model.audit(commits, files, options), options)
+  expect_audit(log_text(commits), files, model.audit(commits, files, options), options)
 
   before = model.audit(commits, files, whole).stdout
   after = model.audit(commits, files, apart).stdout
@@ -1082,14 +1014,8 @@ const digest = "d41d8cd98f00b204e9800998ecf8427e"
 
 fn ignoring(texts: List<Text>) -> model.Options { model.Options { ignore_after: texts } }
 
-fn one_key_passed() -> CommandResult {
-  CommandResult {
-    stdout: "PASS: 1 committed (1 clean, 0 duplicated, 0 missing, 0 early), 0 uncommitted, 1 file read\n",
-  }
-}
-
 test "a job with trace ids passes with --ignore-after, and fails without it" with scenarios {
-  log = "{k1} w1\n{k2} w1\n"
+  log = log_of([k1, k2])
   first = """
     \{"type":"watermark","trace":"{trace_1}","window":"w1"}
     \{"id":"{k1}","trace":"{trace_1}"}
@@ -1099,12 +1025,10 @@ test "a job with trace ids passes with --ignore-after, and fails without it" wit
     \{"trace":"{trace_2}","id":"{k2}"}
     """
   files = [output("part-0-0", "{first}\n"), output("part-1-0", "{second}\n")]
-  with_option = CommandResult {
-    stdout: "partition 0: 1 file, 1 clean, 0 early\n"
-      + "partition 1: 1 file, 1 clean, 0 early\n"
-      + "PASS: 2 committed (2 clean, 0 duplicated, 0 missing, 0 early), 0 uncommitted, 2 files read\n",
-  }
-
+  with_option = passed(keys: 2, files: 2, partitions: [
+    "partition 0: 1 file, 1 clean, 0 early",
+    "partition 1: 1 file, 1 clean, 0 early",
+  ])
   options = model.Options { watermark: json_form, partition: by_task, ignore_after: [`"trace":"`] }
   expect_audit(log, files, with_option, options)
 
@@ -1119,7 +1043,8 @@ test "a job with trace ids passes with --ignore-after, and fails without it" wit
 test "--ignore-after can be repeated, and its text can begin with a dash" with scenarios {
   record = "trace={trace_1} id={k1} trace={trace_2.upper_ascii()} content-md5:{digest}"
   files = [output("part-1", "WATERMARK w1\n{record}\n")]
-  expect_audit("{k1} w1\n", files, one_key_passed(), ignoring(["trace=", "-md5:", "trace="]))
+  options = ignoring(["trace=", "-md5:", "trace="])
+  expect_audit(log_of([k1]), files, passed(keys: 1, files: 1), options)
 }
 
 test "an ignored id is listed with its other places alone, in their order" with scenarios {
@@ -1132,7 +1057,7 @@ test "an ignored id is listed with its other places alone, in their order" with 
     "uncommitted {trace_1} at part-2:1:4 and part-2:3:4",
     "FAIL: 1 committed (1 clean, 0 duplicated, 0 missing, 0 early), 2 uncommitted, 2 files read",
   ])
-  expect_audit("{k1} w1\n", files, expected, ignoring(["trace="]))
+  expect_audit(log_of([k1]), files, expected, ignoring(["trace="]))
 }
 
 test "an id is ignored only straight after the exact text, on the same line" with scenarios {
@@ -1145,11 +1070,11 @@ test "an id is ignored only straight after the exact text, on the same line" wit
     "uncommitted {k4} at part-1:7:6",
     "FAIL: 1 committed (1 clean, 0 duplicated, 0 missing, 0 early), 4 uncommitted, 1 file read",
   ])
-  expect_audit("{k1} w1\n", files, expected, ignoring(["trace=", "s*="]))
+  expect_audit(log_of([k1]), files, expected, ignoring(["trace=", "s*="]))
 
   // Nor does it help to take in the line break, a placeholder or the id's own first digit.
   near_miss = each("trace=\n", `{name}=`, "Trace=4")
-  expect_audit("{k1} w1\n", files, expected, ignoring(["trace=", "s*=", near_miss]))
+  expect_audit(log_of([k1]), files, expected, ignoring(["trace=", "s*=", near_miss]))
 }
 
 test "the other findings keep their places among ignored ids" with scenarios {
@@ -1166,13 +1091,13 @@ test "the other findings keep their places among ignored ids" with scenarios {
     "early {k3} window w1, at part-1:1:43, before the watermark at part-1:2",
     "FAIL: 4 committed (1 clean, 1 duplicated, 1 missing, 1 early), 0 uncommitted, 1 file read",
   ])
-  log = [k1, k2, k3, k5].map(key => "{key} w1\n").join("")
-  expect_audit(log, [output("part-1", "{text}\n")], expected, ignoring(["trace="]))
+  files = [output("part-1", "{text}\n")]
+  expect_audit(log_of([k1, k2, k3, k5]), files, expected, ignoring(["trace="]))
 }
 
 test "a watermark whose window holds an ignored id still closes it" with scenarios {
   files = [output("part-1", "WATERMARK run={k4}\nrun={k4} id={k1}\n")]
-  expect_audit("{k1} run={k4}\n", files, one_key_passed(), ignoring(["run="]))
+  expect_audit("{k1} run={k4}\n", files, passed(keys: 1, files: 1), ignoring(["run="]))
 }
 
 test "--ignore-after can't hide a committed key that's replayed or early" with scenarios {
@@ -1188,17 +1113,14 @@ test "--ignore-after can't hide a committed key that's replayed or early" with s
     "early {k3} window w1, at part-1:1:46, before the watermark at part-1:2",
     "FAIL: 4 committed (1 clean, 2 duplicated, 0 missing, 1 early), 0 uncommitted, 1 file read",
   ])
-  log = [k1, k2, k3, k4].map(key => "{key} w1\n").join("")
-  expect_audit(log, [output("part-1", text)], expected, ignoring(["trace="]))
+  expect_audit(log_of([k1, k2, k3, k4]), [output("part-1", text)], expected, ignoring(["trace="]))
 }
 
 test "an empty text to ignore after gives no verdict" with scenarios {
   options = each("--ignore-after ''", "--ignore-after=", "--ignore-after trace= --ignore-after ''")
-  with_tool(() => {
+  with_passing_job(() => {
     result = run_command("{options} log out")
-    expect result.exit_code == 2
-      and result.stdout == ""
-      and result.stderr.contains("--ignore-after")
+    expect has_no_verdict(result) and result.stderr.contains("--ignore-after")
   })
 }
 
@@ -1225,10 +1147,10 @@ test "labeled ids match the model, and --ignore-after changes only uncommitted f
     records.map(fields => fields.map(((label, key)) => "{label.text}{key.text}").join(" "))
   lines.insert(lines.size / 2, "WATERMARK w1")
   files = [output("part-1", lines.join("\n"))]
-  commits = [SampleKey.plain, :zeros].map(key => model.Commit { key: key.text, window: "w1" })
+  commits = commits_to("w1", [SampleKey.plain.text, SampleKey.zeros.text])
   options = ignoring(ignored.map(label => copy label.text))
   expected = model.audit(commits, files, options)
-  expect_audit(commits.map(commit => "{commit.key} w1\n").join(""), files, expected, options)
+  expect_audit(log_text(commits), files, expected, options)
 
   before = model.audit(commits, files).stdout.lines()
   for line in before[..before.size - 1] {
@@ -1245,7 +1167,7 @@ test "a saved report can't turn a lost key into a pass" with scenarios {
     "missing {k2} window w1",
     "FAIL: 2 committed (1 clean, 0 duplicated, 1 missing, 0 early), 0 uncommitted, 2 files read",
   ])
-  log = "{k1} w1\n{k2} w1\n"
+  log = log_of([k1, k2])
   part = output("part-1", "WATERMARK w1\nid={k1}\n")
   expect_audit(log, [part, output("report-1.txt", "")], expected)
 
@@ -1268,7 +1190,7 @@ test "a finding on any line refuses its file, whatever the options" with scenari
   })
 
   files = [output("part-1", "WATERMARK w1\nid={k1}\n"), file]
-  expect_audit("{k1} w1\n{k2} w1\n", files, refused_as_report(file.name), options)
+  expect_audit(log_of([k1, k2]), files, refused_as_report(file.name), options)
 }
 
 test "a passing report, and lines that are only like findings, are audited" with scenarios {
@@ -1280,11 +1202,9 @@ test "a passing report, and lines that are only like findings, are audited" with
     duplicated {k4.upper_ascii()} window w1
     uncommitted {k5} window w1
     """
-  passing =
-    "PASS: 5 committed (5 clean, 0 duplicated, 0 missing, 0 early), 0 uncommitted, 2 files read\n"
-  files = [output("part-1", "{text}\n"), output("report-1.txt", passing)]
-  log = [k1, k2, k3, k4, k5].map(key => "{key} w1\n").join("")
-  expect_audit(log, files, CommandResult { stdout: passing })
+  passing = passed(keys: 5, files: 2)
+  files = [output("part-1", "{text}\n"), output("report-1.txt", passing.stdout)]
+  expect_audit(log_of([k1, k2, k3, k4, k5]), files, passing)
 }
 
 // `stray` is an event that was printed and never committed.
@@ -1297,7 +1217,7 @@ test "whatever report is saved in the folder, the next audit passes only if the 
   saved_as: SampleName,
   is_partitioned: Bool,
 ) with scenarios {
-  var log = "", before = "", after = ""
+  var commits = List<model.Commit>(), before = "", after = ""
   for number, event in events {
     record = "id={number.hex(32)}\n"
     :committed(fault, window) = event else {
@@ -1305,7 +1225,7 @@ test "whatever report is saved in the folder, the next audit passes only if the 
       continue
     }
 
-    log.add("{number.hex(32)} {window.text}\n")
+    commits.push(model.Commit { key: number.hex(32), window: window.text })
     if fault is :moved_up { before.add(record) }
     after.add("WATERMARK {window.text}\n")
     if fault is :no_fault | :repeated { after.add(record) }
@@ -1313,8 +1233,9 @@ test "whatever report is saved in the folder, the next audit passes only if the 
   }
 
   command = if is_partitioned { "--partition '{by_task}' log out" } else { "log out" }
+  log = log_text(commits)
   files = [("log", log.bytes), ("out/part-0-0", before.bytes), ("out/part-0-1", after.bytes)]
-  scenarios.run(main, autostart: false, files: files, () => {
+  with_files(files, () => {
     first = run_command(command)
     write_file("out/{saved_as.text}", first.stdout)
     second = run_command(command)
