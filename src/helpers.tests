@@ -33,6 +33,8 @@ pub fn log_of(w1: [Str], w2: [Str] = []) -> Text {
 
 pub fn output(name: Str, text: Str) -> model.OutputFile { model.OutputFile { name, text } }
 
+pub fn ignoring(texts: List<Text>) -> model.Options { model.Options { ignore_after: texts } }
+
 // `partitions` has the lines that come before the summary.
 pub fn passed(keys: Int, files: Int, partitions: [Text] = []) -> CommandResult {
   groups = "{keys} clean, 0 duplicated, 0 missing, 0 early"
