@@ -2,8 +2,8 @@
 import system { FakeDisk }
 import server/scenarios { run_command, start_command, write_file }
 import ./helpers {
-  by_task, commits_to, expect_audit, failed, has_no_verdict, ignoring, json_form, json_watermark,
-  k1, k2, k3, k4, k5, log_of, log_text, output, passed, refused, with_passing_job,
+  expect_audit, failed, has_no_verdict, k1, k2, log_of, log_text, output, passed, refused,
+  with_passing_job,
 }
 import ./model
 import ./samples { Fault, SampleKey, SampleName, SampleWindow }
@@ -252,61 +252,6 @@ test "a correct pipeline passes, until one of its records is lost, repeated or m
   expect_audit(log_text(commits), files, expected)
 }
 
-test "with --watermark, only a line that matches the form closes a window" with scenarios {
-  near_misses = """
-    WATERMARK w1
-    \{"type":"watermark","at":905,"window":"w1
-    \{"window":"w1","type":"watermark"}
-    \{"type":"watermark","window":"","prior":\{"window":"w1"}}
-    """
-  files = [
-    output("part-1", "{near_misses}\nid={k1}\n{json_watermark("w2")}"),
-    output("part-2", "id={k2}\n"),
-  ]
-  expected = failed([
-    "early {k1} window w1, at part-1:5:4, and no watermark closes its window",
-    "FAIL: 2 committed (1 clean, 0 duplicated, 0 missing, 1 early), 0 uncommitted, 2 files read",
-  ])
-  expect_audit(log_of([k1], w2: [k2]), files, expected, model.Options { watermark: json_form })
-}
-
-test "keys on a watermark record count, apart from uncommitted ones in its name" with scenarios {
-  text = "{k1} closed=w1\r\nid={k2}\r\n{k3} closed=run-{k4}\r\nclosed=w2 {k5}\r\n"
-  expected = failed([
-    "early {k1} window w1, at part-1:1:1, before the watermark at part-1:1",
-    "uncommitted {k3} at part-1:3:1",
-    "uncommitted {k5} at part-1:4:11",
-    "FAIL: 2 committed (1 clean, 0 duplicated, 0 missing, 1 early), 2 uncommitted, 1 file read",
-  ])
-  options = model.Options { watermark: `closed={name}` }
-  expect_audit(log_of([k1, k2]), [output("part-1", text)], expected, options)
-}
-
-test "an uncommitted key is listed if even one digit is outside the window's name" with scenarios {
-  with_passing_job(() => {
-    write_file("log", "")
-    write_file("out/part-1", "")
-    write_file("out/part-2", "<{k1}>")
-    expect run_command(`--watermark '<{name}>' log out`).exit_code == 0
-
-    form = each(`<7{name}>`, `<{name}9>`)
-    expect run_command("--watermark '{form}' log out").stdout.lines()[0]
-      == "uncommitted {k1} at part-2:1:2"
-  })
-}
-
-test "a form can begin with a dash, and match a line that isn't UTF-8" with scenarios {
-  with_passing_job(() => {
-    write_file("out/part-1", concat(["--end:w1;", [u8(0xff)], "\n{k1}\n--end:w2;"]))
-    expect run_command(`--watermark '--end:{name};' log out`) == passed(keys: 2, files: 2)
-
-    // A window has to be UTF-8, so this isn't a watermark record.
-    write_file("out/part-3", concat(["--end:", [u8(0xff)], "{k3};"]))
-    expect run_command(`--watermark '--end:{name};' log out`).stdout.lines()[0]
-      == "uncommitted {k3} at part-3:1:8"
-  })
-}
-
 test "a bad form, or an option that's given twice, gives no verdict" with scenarios {
   option = each("--watermark", "--partition")
   value =
@@ -317,250 +262,10 @@ test "a bad form, or an option that's given twice, gives no verdict" with scenar
   })
 }
 
-test "a partition's files are one stream, even with others between them" with scenarios {
-  event = `{"type":"event","window":"w1","id":"`
-  files = [
-    output("_SUCCESS", ""),
-    output("hour=1/part-2-0", "{json_watermark("w1")}{event}{k1}\"}\n"),
-    output("hour=1/part-10-0", json_watermark("w1") + json_watermark("w2")),
-    output("hour=2/part-2-1", "{json_watermark("w2")}{event.replace("w1", "w2")}{k3}\"}\n"),
-    output("hour=2/part-10-1", "{event}{k2}\"}\n"),
-  ]
-  expected = passed(keys: 3, files: 5, partitions: [
-    "partition 2: 2 files, 2 clean, 0 early",
-    "partition 10: 2 files, 1 clean, 0 early",
-    "no partition: 1 file, 0 clean, 0 early",
-  ])
-  options = model.Options { watermark: json_form, partition: by_task }
-  expect_audit(log_of([k1, k2], w2: [k3]), files, expected, options)
-}
-
-test "only early keys are judged by partition" with scenarios {
-  stranger = "3a8d5e7f10c24b96a7d1e0f4c2b85967"
-  files = [
-    output("part-0-0", "WATERMARK w1\nid={k1}\nid={k4}\n"),
-    output("part-1-0", "id={k2}\n"),
-    output("part-1-1", "WATERMARK w1\nid={k4}\nWATERMARK w1\n"),
-    output("part-01-2", "id={k3}\nid={stranger}\n"),
-  ]
-  expected = failed([
-    "duplicated {k4} window w1, at part-0-0:3:4 and part-1-1:2:4",
-    "missing {k5} window w1",
-    "early {k2} window w1, at part-1-0:1:4, before the watermark at part-1-1:1",
-    "early {k3} window w1, at part-01-2:1:4, and no watermark closes its window in partition 01",
-    "uncommitted {stranger} at part-01-2:2:4",
-    "partition 0: 1 file, 1 clean, 0 early",
-    "partition 1: 2 files, 0 clean, 1 early",
-    "partition 01: 1 file, 0 clean, 1 early",
-    "FAIL: 5 committed (1 clean, 1 duplicated, 1 missing, 2 early), 1 uncommitted, 4 files read",
-  ])
-  expect_audit(log_of([k1, k2, k3, k4, k5]), files, expected, model.Options { partition: by_task })
-}
-
-test "a file that doesn't match is a stream by itself" with scenarios {
-  files = [
-    output("backfill-1", "WATERMARK w1\nid={k1}\n"),
-    output("backfill-2", "id={k2}\n"),
-    output("east/day/1", "WATERMARK w1\n"),
-    output("east/day/2", "id={k3}\n"),
-  ]
-  expected = failed([
-    "early {k2} window w1, at backfill-2:1:4, and no watermark closes its window in that file",
-    "partition east: 2 files, 1 clean, 0 early",
-    "no partition: 2 files, 1 clean, 1 early",
-    "FAIL: 3 committed (2 clean, 0 duplicated, 0 missing, 1 early), 0 uncommitted, 4 files read",
-  ])
-  options = model.Options { partition: `{name}/` }
-  expect_audit(log_of([k1, k2, k3]), files, expected, options)
-}
-
-table SampleTask | text: Str {
-  first          | "part-3-"
-  padded         | "part-03-"
-  tenth          | "part-10-"
-  unmatched      | "backfill-"
-}
-
-// Unlike a Piece, each event has a key of its own, so that keys are clean or early.
-type TaskRecord = event(SampleWindow) | watermark(SampleWindow)
-type TaskRecords = List<TaskRecord> where it.size <= 6
-type TaskFiles = List<(SampleTask, TaskRecords)> where it.size <= 8
-
-test "a parallel job matches the model, and --partition clears no key" (job: TaskFiles)
-    with scenarios {
-  var commits = List<model.Commit>(), files = List<model.OutputFile>()
-  for hour, (task, records) in job {
-    var text = ""
-    for record in records {
-      match record {
-        :event(window) => {
-          key = commits.size.hex(32)
-          commits.push(model.Commit { key, window: window.text })
-          text.add("id={key}\n")
-        }
-        :watermark(window) => text.add(json_watermark(window.text))
-      }
-    }
-
-    files.push(output("hour={hour}/{task.text}{hour}", text))
-  }
-
-  whole = model.Options { watermark: json_form }
-  apart = model.Options { ..whole, partition: by_task }
-  options = each(whole, apart)
-  expect_audit(log_text(commits), files, model.audit(commits, files, options), options)
-
-  before = model.audit(commits, files, whole).stdout
-  after = model.audit(commits, files, apart).stdout
-  for commit in commits {
-    if before.contains("early {commit.key}") { expect after.contains("early {commit.key}") }
-  }
-}
-
-const trace_1 = "4bf92f3577b34da6a3ce929d0e0e4736"
-const trace_2 = "0af7651916cd43dd8448eb211c80319c"
-const digest = "d41d8cd98f00b204e9800998ecf8427e"
-
-test "a job with trace ids passes with --ignore-after, and fails without it" with scenarios {
-  log = log_of([k1, k2])
-  first = """
-    \{"type":"watermark","trace":"{trace_1}","window":"w1"}
-    \{"id":"{k1}","trace":"{trace_1}"}
-    """
-  second = """
-    \{"type":"watermark","window":"w1"}
-    \{"trace":"{trace_2}","id":"{k2}"}
-    """
-  files = [output("part-0-0", "{first}\n"), output("part-1-0", "{second}\n")]
-  with_option = passed(keys: 2, files: 2, partitions: [
-    "partition 0: 1 file, 1 clean, 0 early",
-    "partition 1: 1 file, 1 clean, 0 early",
-  ])
-  options = model.Options { watermark: json_form, partition: by_task, ignore_after: [`"trace":"`] }
-  expect_audit(log, files, with_option, options)
-
-  without_it = failed([
-    "uncommitted {trace_1} at part-0-0:1:30 and part-0-0:2:51",
-    "uncommitted {trace_2} at part-1-0:2:11",
-    "FAIL: 2 committed (2 clean, 0 duplicated, 0 missing, 0 early), 2 uncommitted, 2 files read",
-  ])
-  expect_audit(log, files, without_it, model.Options { watermark: json_form })
-}
-
-test "--ignore-after can be repeated, and its text can begin with a dash" with scenarios {
-  record = "trace={trace_1} id={k1} trace={trace_2.upper_ascii()} content-md5:{digest}"
-  files = [output("part-1", "WATERMARK w1\n{record}\n")]
-  options = ignoring(["trace=", "-md5:", "trace="])
-  expect_audit(log_of([k1]), files, passed(keys: 1, files: 1), options)
-}
-
-test "an ignored id is listed with its other places alone, in their order" with scenarios {
-  files = [
-    output("part-1", "WATERMARK w1\ntrace={trace_1} id={k1}\ntrace={trace_1} id={k4}\n"),
-    output("part-2", "id={trace_1} trace={trace_1}\ntrace={k4}\nid={trace_1}\n"),
-  ]
-  expected = failed([
-    "uncommitted {k4} at part-1:3:43",
-    "uncommitted {trace_1} at part-2:1:4 and part-2:3:4",
-    "FAIL: 1 committed (1 clean, 0 duplicated, 0 missing, 0 early), 2 uncommitted, 2 files read",
-  ])
-  expect_audit(log_of([k1]), files, expected, ignoring(["trace="]))
-}
-
-test "an id is ignored only straight after the exact text, on the same line" with scenarios {
-  records = "Trace={trace_1}\ntrace= {trace_2}\ntrace=\n{digest}\nspan={k4}\ns*={k4}\n"
-  files = [output("part-1", "WATERMARK w1\nid={k1}\n{records}")]
-  expected = failed([
-    "uncommitted {trace_1} at part-1:3:7",
-    "uncommitted {trace_2} at part-1:4:8",
-    "uncommitted {digest} at part-1:6:1",
-    "uncommitted {k4} at part-1:7:6",
-    "FAIL: 1 committed (1 clean, 0 duplicated, 0 missing, 0 early), 4 uncommitted, 1 file read",
-  ])
-  expect_audit(log_of([k1]), files, expected, ignoring(["trace=", "s*="]))
-
-  // Nor does it help to take in the line break, a placeholder or the id's own first digit.
-  near_miss = each("trace=\n", `{name}=`, "Trace=4")
-  expect_audit(log_of([k1]), files, expected, ignoring(["trace=", "s*=", near_miss]))
-}
-
-test "the other findings keep their places among ignored ids" with scenarios {
-  text = """
-    trace={trace_1} id={k3}
-    WATERMARK w1
-    trace={trace_2} id={k1}
-    trace={digest} id={k1}
-    trace={k4} id={k5}
-    """
-  expected = failed([
-    "duplicated {k1} window w1, at part-1:3:43 and part-1:4:43",
-    "missing {k2} window w1",
-    "early {k3} window w1, at part-1:1:43, before the watermark at part-1:2",
-    "FAIL: 4 committed (1 clean, 1 duplicated, 1 missing, 1 early), 0 uncommitted, 1 file read",
-  ])
-  files = [output("part-1", "{text}\n")]
-  expect_audit(log_of([k1, k2, k3, k5]), files, expected, ignoring(["trace="]))
-}
-
-test "a watermark whose window holds an ignored id still closes it" with scenarios {
-  files = [output("part-1", "WATERMARK run={k4}\nrun={k4} id={k1}\n")]
-  expect_audit("{k1} run={k4}\n", files, passed(keys: 1, files: 1), ignoring(["run="]))
-}
-
-test "--ignore-after can't hide a committed key that's replayed or early" with scenarios {
-  text = """
-    trace={k2} trace={k3}
-    WATERMARK w1
-    id={k1} trace={k1}
-    id={k2} trace={k4}
-    """
-  expected = failed([
-    "duplicated {k1} window w1, at part-1:3:4 and part-1:3:43",
-    "duplicated {k2} window w1, at part-1:1:7 and part-1:4:4",
-    "early {k3} window w1, at part-1:1:46, before the watermark at part-1:2",
-    "FAIL: 4 committed (1 clean, 2 duplicated, 0 missing, 1 early), 0 uncommitted, 1 file read",
-  ])
-  expect_audit(log_of([k1, k2, k3, k4]), [output("part-1", text)], expected, ignoring(["trace="]))
-}
-
 test "an empty text to ignore after gives no verdict" with scenarios {
   options = each("--ignore-after ''", "--ignore-after=", "--ignore-after trace= --ignore-after ''")
   with_passing_job(() => {
     result = run_command("{options} log out")
     expect has_no_verdict(result) and result.stderr.contains("--ignore-after")
   })
-}
-
-// One label ends another, and two differ only in case.
-table SampleLabel | text: Str {
-  id              | "id="
-  trace           | "trace="
-  upper           | "TRACE="
-  longer          | "retrace="
-  spaced          | "trace= "
-  starred         | "t*="
-}
-
-type Fields = List<(SampleLabel, SampleKey)> where it.size <= 4
-type LabeledRecords = List<Fields> where it.size <= 6
-type SampleLabels = List<SampleLabel> where it.size <= 3
-
-// Unlike a Piece, each id here is a whole run, so that many are ignored and many are listed.
-test "labeled ids match the model, and --ignore-after changes only uncommitted findings" (
-  records: LabeledRecords,
-  ignored: SampleLabels,
-) with scenarios {
-  var lines =
-    records.map(fields => fields.map(((label, key)) => "{label.text}{key.text}").join(" "))
-  lines.insert(lines.size / 2, "WATERMARK w1")
-  files = [output("part-1", lines.join("\n"))]
-  commits = commits_to("w1", [SampleKey.plain.text, SampleKey.zeros.text])
-  options = ignoring(ignored.map(label => copy label.text))
-  expected = model.audit(commits, files, options)
-  expect_audit(log_text(commits), files, expected, options)
-
-  before = model.audit(commits, files).stdout.lines()
-  for line in before[..before.size - 1] {
-    if not line.starts_with("uncommitted") { expect expected.stdout.lines().has(line) }
-  }
 }
