@@ -1,0 +1,48 @@
+// Reading the commit log and the output files, a line at a time.
+import server/scenarios { run_command, write_file }
+import ./helpers { has_no_verdict, k1, k2, passed, with_passing_job }
+
+test "a key is found wherever a read of its file ends" with scenarios {
+  with_passing_job(() => {
+    // Records of 33 bytes put a key across every boundary that's a power of two.
+    write_file("out/part-2", "{k2}\n".repeat(5000))
+    expect run_command("log out").stdout.lines()[0]
+      == "duplicated {k2} window w2, at part-2:1:1 and part-2:2:1 and 4998 more"
+  })
+}
+
+test "a replay is found in a line that isn't UTF-8" with scenarios {
+  with_passing_job(() => {
+    write_file("out/part-3", concat(["caf", [u8(0xe9), 0], k1]))
+    expect run_command("log out").stdout.lines()[0]
+      == "duplicated {k1} window w1, at part-1:2:4 and part-3:1:6"
+  })
+}
+
+test "a byte-order mark hides neither a commit nor a watermark" with scenarios {
+  with_passing_job(() => {
+    write_file("log", "\u{feff}{k1} w1\r\n{k2} w2")
+    write_file("out/part-2", "\u{feff}WATERMARK w2\n{k2}")
+    write_file("out/part-1", "\u{feff}WATERMARK w1\n{k1}")
+    expect run_command("log out") == passed(keys: 2, files: 2)
+  })
+}
+
+test "a disk that fails at any point gives no verdict" with scenarios {
+  with_passing_job(() => {
+    for call in 0..100 {
+      scenarios.main_host().edit_disk((edit disk) => { disk.failing_calls = [call] })
+      result = run_command("log out")
+      var has_failed = false
+      scenarios.main_host().edit_disk((edit disk) => { has_failed = disk.failing_calls.is_empty() })
+      if not has_failed {
+        expect call > 0 and result == passed(keys: 2, files: 2)
+        return
+      }
+
+      expect has_no_verdict(result)
+    }
+
+    panic("the command makes more calls than were tried")
+  })
+}
