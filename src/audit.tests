@@ -1,11 +1,58 @@
 // Which group each key lands in, judged by the command's whole report.
 import server/scenarios { run_command }
-import ./helpers { expect_audit, log_text, output, passed, with_passing_job }
+import ./helpers {
+  expect_audit, failed, k1, k2, k3, k4, k5, log_of, log_text, output, passed, with_passing_job,
+}
 import ./model
 import ./samples { Fault, SampleKey, SampleName, SampleWindow }
 
 test "a watermark covers the files after it" with scenarios {
   with_passing_job(() => { expect run_command("log out") == passed(keys: 2, files: 2) })
+}
+
+test "a window's name, a digest and a run of 31 or 33 digits aren't uncommitted" with scenarios {
+  text = "WATERMARK {k3}\nsha256={k1}{k2}\nshort={k4[1..]}\nid{k5}\n"
+  expect_audit("", [output("part-1", text)], passed(keys: 0, files: 1))
+}
+
+test "a committed key counts inside a longer run, and its overlaps are one copy" with scenarios {
+  zeros = "0".repeat(32)
+  periodic = "ab".repeat(16)
+  text = "WATERMARK w1\nn={"0".repeat(63)}\nn={periodic.repeat(3)}\nid{k1}ff\n"
+  expected = failed([
+    "duplicated {periodic} window w1, at part-1:3:3 and part-1:3:35 and 1 more",
+    "FAIL: 3 committed (2 clean, 1 duplicated, 0 missing, 0 early), 0 uncommitted, 1 file read",
+  ])
+  expect_audit(log_of([zeros, periodic, k1]), [output("part-1", text)], expected)
+}
+
+test "a near miss closes no window, and a key can't span two files" with scenarios {
+  near_misses = "WATERMARK w1 is overdue\nwatermark w1\nWATERMARK w1\rretry\n"
+  files = [
+    output("part-1", "{near_misses}WATERMARK w2\nid={k1}\nid={k2}\nid={k3[..16]}"),
+    output("part-2", "{k3[16..]}\n"),
+  ]
+  expected = failed([
+    "missing {k3} window w2",
+    "early {k1} window w1, at part-1:5:4, and no watermark closes its window",
+    "FAIL: 3 committed (1 clean, 0 duplicated, 1 missing, 1 early), 0 uncommitted, 2 files read",
+  ])
+  expect_audit(log_of([k1], w2: [k2, k3]), files, expected)
+}
+
+test "early keys are in the commit log's order, and uncommitted ones as found" with scenarios {
+  files = [
+    output("part/z", "café {k1} {k5}\n"),
+    output("part-1", "{k4} {k2}\nWATERMARK w1\nWATERMARK w1\n"),
+  ]
+  expected = failed([
+    "early {k2} window w1, at part-1:1:34, before the watermark at part-1:2",
+    "early {k1} window w1, at part/z:1:7, before the watermark at part-1:2",
+    "uncommitted {k5} at part/z:1:40",
+    "uncommitted {k4} at part-1:1:1",
+    "FAIL: 2 committed (0 clean, 0 duplicated, 0 missing, 2 early), 2 uncommitted, 2 files read",
+  ])
+  expect_audit(log_of([k2, k1]), files, expected)
 }
 
 table Filler     | text: Str {

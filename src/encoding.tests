@@ -342,6 +342,15 @@ test "a finding on any line refuses its file, whatever the options" with scenari
   expect_audit(log_of([k1, k2]), files, refused_as_report(file.name), options)
 }
 
+test "of two refused files, the one that's read first is named" with scenarios {
+  files = [
+    output("part-1", "WATERMARK w1\nid={k1}\n"),
+    output("part-9.txt", "Audit of Monday\nmissing {k2} window w1\n"),
+    output("part-10.br", ""),
+  ]
+  expect_audit(log_of([k1]), files, refused_as_report("part-9.txt"))
+}
+
 test "a passing report, and lines that are only like findings, are audited" with scenarios {
   text = """
     WATERMARK w1

@@ -1,17 +1,13 @@
 // The command line, and the exit code of an audit that can't be done.
 import system { FakeDisk }
-import server/scenarios { run_command, start_command, write_file }
-import ./helpers { has_no_verdict, k1, k2, refused, with_passing_job }
+import server/scenarios { run_command, start_command }
+import ./helpers { has_no_verdict, k1, refused, with_passing_job }
 
 test "input that can't be used gives no verdict" with scenarios {
   with_passing_job(() => {
     expect run_command("x out") == refused("\"x\": no such file or folder")
     expect run_command("log x") == refused("\"x\": no such file or folder")
     expect run_command("log").exit_code == 2
-
-    write_file("log", "{k1} w1\n\n{k2[1..]} w2\n")
-    expect run_command("log out")
-      == refused("line 3 of the commit log: the key isn't 32 hex digits")
   })
 }
 

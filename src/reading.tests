@@ -1,6 +1,8 @@
 // Reading the commit log and the output files, a line at a time.
 import server/scenarios { run_command, write_file }
-import ./helpers { has_no_verdict, k1, k2, passed, with_passing_job }
+import ./helpers {
+  expect_audit, has_no_verdict, k1, k2, log_of, output, passed, refused, with_passing_job,
+}
 
 test "a key is found wherever a read of its file ends" with scenarios {
   with_passing_job(() => {
@@ -26,6 +28,27 @@ test "a byte-order mark hides neither a commit nor a watermark" with scenarios {
     write_file("out/part-1", "\u{feff}WATERMARK w1\n{k1}")
     expect run_command("log out") == passed(keys: 2, files: 2)
   })
+}
+
+test "spacing, case, line endings and a repeated commit make no difference" with scenarios {
+  log = "\u{feff}{k1} w1\r\n\r\n  {k2.upper_ascii()}\tw1\r\n{k1.upper_ascii()} w1"
+  files = [
+    output("part-9", "\u{feff}WATERMARK w1\r\n"),
+    output("part-10", "id={k1.upper_ascii()}\r\nid={k2}"),
+  ]
+  expect_audit(log, files, passed(keys: 2, files: 2))
+}
+
+test "a commit log with a short key gives no verdict, and blank lines are numbered" with scenarios {
+  files = [output("part-1", "WATERMARK w1\nid={k1}\n")]
+  expected = refused("line 3 of the commit log: the key isn't 32 hex digits")
+  expect_audit("{k1} w1\n\n{k2[1..]} w1\n", files, expected)
+}
+
+test "a key that's committed to two windows gives no verdict" with scenarios {
+  files = [output("part-1", "WATERMARK w1\nWATERMARK w2\nid={k1}\n")]
+  expected = refused("line 2 of the commit log: an earlier line commits this key to another window")
+  expect_audit(log_of([k1], w2: [k1.upper_ascii()]), files, expected)
 }
 
 test "a disk that fails at any point gives no verdict" with scenarios {
