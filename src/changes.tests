@@ -3,36 +3,13 @@ import file_details
 import io
 import sim
 import system
-import tasks
-import server/scenarios { CommandResult, run_command, start_command, write_file }
+import server/scenarios { CommandResult, run_command, write_file }
 import ./helpers {
   commits_to, failed, has_no_verdict, k1, k2, k3, log_of, log_text, output, passed, refused,
   with_files, with_passing_job,
 }
+import ./interruptions { change_at_each_operation, swap_at_each_pair, swap_names }
 import ./model
-
-// Audits once for each of the command's file operations, with `change` made just before that one.
-// Each audit starts with a replay of k1 in part-3. Returns the results in order, without
-// any that's the same as the one before it.
-fn results_when_interrupted(change: concurrent fn()) -> List<CommandResult> {
-  var results = List<CommandResult>()
-  with_passing_job(() => {
-    for operation in 1..100 {
-      write_file("out/part-3", k1)
-      scenarios.remove_file("out/part-4")
-      (result, changed) =
-        sim.pause_at_file_operation(operation, 1m, () => run_command("log out"), _ => change())
-
-      if changed is none { return }
-      results.push(result)
-    }
-
-    panic("the command has more file operations than were tried")
-  })
-
-  results.dedup()
-  results
-}
 
 fn replayed_in(name: Str, files: Int) -> CommandResult {
   failed([
@@ -43,35 +20,10 @@ fn replayed_in(name: Str, files: Int) -> CommandResult {
 
 fn folder_changed() -> CommandResult { refused("the output folder changed during the audit") }
 
-// What a change to part-3 gives, between the folder's first listing and its second. A read that
-// finds the file shorter is reported as busy.
-fn refusals(is_shorter: Bool) -> List<CommandResult> {
-  changed = refused("\"out/part-3\": it has changed since it was read")
-  if not is_shorter { return [folder_changed(), changed, folder_changed()] }
-  [folder_changed(), changed, refused("\"out/part-3\": it's busy"), changed, folder_changed()]
-}
+fn part_3_changed() -> CommandResult { refused("\"out/part-3\": it has changed since it was read") }
 
-// In these tests, only a change before the first look at a file or after the last leaves a verdict.
-// The command's last file operation is a look at part-3.
-test "a file that changes while it's read gives no verdict" with scenarios {
-  size = each(1, 32, 100)  // It shrinks, keeps its size or grows.
-  expect results_when_interrupted(() => write_file("out/part-3", "-".repeat(size)))
-    == [passed(keys: 2, files: 3)] + refusals(size < 32)
-}
-
-test "a file that's rotated during the audit can't hide a replay" with scenarios {
-  results = results_when_interrupted(() => {
-    write_file("out/part-4", k1)
-    write_file("out/part-3", "")
-  })
-
-  expect results == [replayed_in("part-4", 4)] + refusals(true)
-}
-
-test "a file that appears during the audit gives no verdict" with scenarios {
-  expect results_when_interrupted(() => write_file("out/part-4", ""))
-    == [replayed_in("part-3", 4), folder_changed(), replayed_in("part-3", 3)]
-}
+// A read that finds the file shorter is reported as busy.
+fn part_3_shrank() -> CommandResult { refused("\"out/part-3\": it's busy") }
 
 // Writes a file in place and gives it a fixed modification time, as `cp -p` can.
 fn write_backdated(path: Path, text: Str) {
@@ -80,64 +32,75 @@ fn write_backdated(path: Path, text: Str) {
   file_details.set_times(path, time, time)
 }
 
+// Each audit starts with a replay of k1 in part-3. Returns the results as `change` comes later and
+// later, without any that's the same as the one before it.
+fn results_with_replay(change: concurrent fn()) -> List<CommandResult> {
+  var results = List<CommandResult>()
+  with_passing_job(() => {
+    results = change_at_each_operation(
+      prepare: () => {
+        write_file("out/part-3", k1)
+        scenarios.remove_file("out/part-4")
+      },
+      change: change,
+    ).changed
+  })
+
+  results.dedup()
+  results
+}
+
+// In the next four tests, only a change before the first look at a file or after the last leaves a
+// verdict. The command's last file operation is a look at part-3.
+test "a file that changes while it's read gives no verdict" with scenarios {
+  size = each(32, 100)  // It keeps its size or grows.
+  expect results_with_replay(() => write_file("out/part-3", "-".repeat(size)))
+    == [passed(keys: 2, files: 3), folder_changed(), part_3_changed(), folder_changed()]
+}
+
+test "a file that shrinks while it's read gives no verdict" with scenarios {
+  expect results_with_replay(() => write_file("out/part-3", "-")) == [
+    passed(keys: 2, files: 3),
+    folder_changed(),
+    part_3_changed(),
+    part_3_shrank(),
+    part_3_changed(),
+    folder_changed(),
+  ]
+}
+
+test "a file that's rotated during the audit can't hide a replay" with scenarios {
+  results = results_with_replay(() => {
+    write_file("out/part-4", k1)
+    write_file("out/part-3", "")
+  })
+
+  expect results == [
+    replayed_in("part-4", files: 4),
+    folder_changed(),
+    part_3_changed(),
+    part_3_shrank(),
+    part_3_changed(),
+    folder_changed(),
+  ]
+}
+
+test "a file that appears during the audit gives no verdict" with scenarios {
+  expect results_with_replay(() => write_file("out/part-4", ""))
+    == [replayed_in("part-3", files: 4), folder_changed(), replayed_in("part-3", files: 3)]
+}
+
 test "two files of one size and age that swap names can't hide a replay" with scenarios {
   with_passing_job(() => {
-    for operation in 1..100 {
-      write_backdated("out/part-3", "-".repeat(32))
-      write_backdated("out/part-4", k1)
-      (result, changed) = sim.pause_at_file_operation(
-        operation,
-        1m,
-        () => run_command("log out"),
-        _ => {
-          io.rename("out/part-3", "spare")
-          io.rename("out/part-4", "out/part-3")
-          io.rename("spare", "out/part-4")
-        },
-      )
-
-      if changed is none { return }
-      expect result != passed(keys: 2, files: 4)
-    }
-
-    panic("the command has more file operations than were tried")
-  })
-}
-
-// Makes `change` just before the command's file operation number `at`, and again `gap` operations
-// later. Returns the result, and how many of the two changes came before the command ended.
-fn run_with_two_changes(
-  command: Str,
-  at: Int,
-  gap: Int,
-  change: concurrent fn(),
-) -> (CommandResult, Int) {
-  process = start_command(command)
-  has_changed = tasks.Notify.new()
-  var count = 0
-  for operations in [at, gap] {
-    // A pause ends with either closure, so the first has to last just as long as the second.
-    (_, changed) = sim.pause_at_file_operation(
-      operations,
-      1m,
-      () => has_changed.wait(1s),
-      _ => {
-        change()
-        has_changed.wake_all()
+    results = change_at_each_operation(
+      prepare: () => {
+        write_backdated("out/part-3", "-".repeat(32))
+        write_backdated("out/part-4", k1)
       },
+      change: () => swap_names("out/part-3", "out/part-4"),
     )
-
-    if changed is not none { count += 1 }
-  }
-
-  exit_code = process.wait_for_exit(1m) else panic("the command ends")
-  (CommandResult { exit_code, stdout: process.stdout(), stderr: process.stderr() }, count)
-}
-
-fn swap_names(one: Path, other: Path) {
-  io.rename(one, "spare")
-  io.rename(other, one)
-  io.rename("spare", other)
+    for result in results.changed { expect result != passed(keys: 2, files: 4) }
+  })
 }
 
 test "a subfolder that's swapped out and back can't hide a replay" with scenarios {
@@ -145,20 +108,9 @@ test "a subfolder that's swapped out and back can't hide a replay" with scenario
   with_passing_job(() => {
     write_file("out/s/part-2", k1)
     write_file("new/part-2", "")
-    for at in 1..100 {
-      for gap in 1..100 {
-        (result, swaps) = run_with_two_changes("log out", at, gap, () => swap_names("out/s", "new"))
-        if swaps == 0 { return }
-        if swaps == 1 {
-          swap_names("out/s", "new")
-          break
-        }
-
-        expect result == replayed_in("s/part-2", 3) or result == folder_changed()
-      }
+    for result in swap_at_each_pair("out/s", "new").swapped_back {
+      expect result == replayed_in("s/part-2", files: 3) or result == folder_changed()
     }
-
-    panic("the command has more file operations than were tried")
   })
 }
 
@@ -170,8 +122,6 @@ table Swap      | one: Literal | other: Literal {
   log_folder    | "a/commits"  | "b/commits"
   log_link      | "log"        | "other-log"
 }
-
-fn Swap.apply(self) { swap_names("{@one}", "{@other}") }
 
 test "a verdict is of the files that the audit began with, whatever is swapped in meanwhile"
     with scenarios {
@@ -203,19 +153,10 @@ test "a verdict is of the files that the audit began with, whatever is swapped i
     expect run_command("bad-log out").stderr.contains("line 1 of the commit log")
     begun_at = if swap is :log_folder | :log_link { 2 } else { sim.file_operations() - before }
 
-    for at in begun_at..100 {
-      for gap in 1..100 {
-        (result, swaps) = run_with_two_changes("log out", at, gap, () => swap.apply())
-        expect result == undisturbed or has_no_verdict(result)
-        if swaps == 0 { return }
-        if swaps == 1 {
-          swap.apply()
-          break
-        }
-      }
+    results = swap_at_each_pair("{swap.one}", "{swap.other}", from: begun_at)
+    for result in results.swapped_back + results.left_swapped + [results.undisturbed] {
+      expect result == undisturbed or has_no_verdict(result)
     }
-
-    panic("the command has more file operations than were tried")
   })
 }
 
@@ -223,28 +164,19 @@ test "a key that's committed during the audit isn't called uncommitted" with sce
   command = each("log out", "link out")
   with_passing_job(() => {
     file_details.make_symlink("log", "link")
-    for operation in 1..100 {
-      write_file("log", log_of([k1], w2: [k2]))
-      write_file("out/part-3", "")
-      (result, changed) = sim.pause_at_file_operation(
-        operation,
-        1m,
-        () => run_command(command),
-        _ => {
-          write_file("log", log_of([k1], w2: [k2, k3]))
-          write_file("out/part-3", k3)
-        },
-      )
-
-      if changed is none {
-        expect result == passed(keys: 2, files: 3)
-        return
-      }
-
-      expect not result.stdout.contains("uncommitted {k3}")
-    }
-
-    panic("the command has more file operations than were tried")
+    results = change_at_each_operation(
+      prepare: () => {
+        write_file("log", log_of([k1], w2: [k2]))
+        write_file("out/part-3", "")
+      },
+      change: () => {
+        write_file("log", log_of([k1], w2: [k2, k3]))
+        write_file("out/part-3", k3)
+      },
+      command: command,
+    )
+    expect results.undisturbed == passed(keys: 2, files: 3)
+    for result in results.changed { expect not result.stdout.contains("uncommitted {k3}") }
   })
 }
 
@@ -290,24 +222,14 @@ fn Rewrite.apply(self, path: Path, text: Str) {
 fn expect_no_mixture(before: Inputs, after: Inputs, rewrite: Rewrite) {
   with_files([], () => {
     io.make_folders("out")
-    for operation in 1..100 {
-      before.write(:in_place)
-      (result, changed) = sim.pause_at_file_operation(
-        operation,
-        1m,
-        () => run_command("log out"),
-        _ => after.write(rewrite),
-      )
-
-      if changed is none {
-        expect result == before.audit()
-        return
-      }
-
+    results = change_at_each_operation(
+      prepare: () => before.write(:in_place),
+      change: () => after.write(rewrite),
+    )
+    expect results.undisturbed == before.audit()
+    for result in results.changed {
       expect result == before.audit() or result == after.audit() or has_no_verdict(result)
     }
-
-    panic("the command has more file operations than were tried")
   })
 }
 
