@@ -4,7 +4,7 @@ import io
 import system
 import ./audit { Audit }
 import ./commit_log { CommitLog }
-import ./encoding
+import ./refused_files
 import ./file_version
 import ./forms { Form }
 import ./key_search
@@ -73,7 +73,6 @@ fn markers_of(options: Options) -> Markers {
 
 data BadCommit { line: Int, problem: commit_log.Problem }
 data CommitLogChanged {}
-data SavedReport { name: Text }
 
 fn read_commit_log(file: io.File) -> CommitLog {
   // A line that's refused or can't be read isn't passed over.
@@ -131,11 +130,11 @@ fn scan_files(log: CommitLog, files: [io.WalkEntry], markers: Markers, partition
     }
   }
 
-  // None is in an encoding that's known to hide its keys. Each is checked under its own name.
+  // None is of a kind that's known to hide its keys. Each is checked under its own name.
   claim if succeeds {
     every entry in files {
       any io.open(path) returned opened {
-        path == entry.path and any encoding.check_searchable(file, name) returned _ {
+        path == entry.path and any refused_files.check_searchable(file, name) returned _ {
           identical(file, opened) and name == entry.name
         }
       }
@@ -143,10 +142,11 @@ fn scan_files(log: CommitLog, files: [io.WalkEntry], markers: Markers, partition
   }
 
   claim if succeeds {
-    encoding.check_searchable.calls.size == files.size and encoding.check_searchable never failed
+    refused_files.check_searchable.calls.size == files.size
+      and refused_files.check_searchable never failed
   }
 
-  // A finding names its key, so it would pass for that key's record.
+  // No line of a saved report is counted as output.
   claim before Audit.add_line(_, line) { not report.is_finding(line) }
 
   var progress = Audit.new(log, markers, streams.assign(files.map(file => file.name), partition))
@@ -154,9 +154,9 @@ fn scan_files(log: CommitLog, files: [io.WalkEntry], markers: Markers, partition
     // A folder on the way may have been swapped for another, and be back by the last listing.
     file = io.open(entry.path)
     if file.stat() != entry.stat { fail outputs.FolderChanged {} }
-    encoding.check_searchable(file, entry.name)
+    refused_files.check_searchable(file, entry.name)
     file.fail_if_changed(() => file.each_line(line => {
-      if report.is_finding(line) { fail SavedReport { name: entry.name } }
+      refused_files.check_line(line, entry.name)
       progress.add_line(line)
     }))
 
@@ -249,9 +249,7 @@ fn main() -> u8 {
       BadCommit(bad) => "line {bad.line} of the commit log: {bad.problem.message}"
       CommitLogChanged(_) => "the commit log changed during the audit"
       outputs.NotRegularFile(entry) => "the output {entry.name} isn't a regular file"
-      encoding.Unsearchable(file) => "the output {file.name} {file.encoding.message}"
-      SavedReport(file) =>
-        "the output {file.name} has an audit's findings, so move the report out of the folder"
+      refused_files.RefusedFile(file) => "the output {file.name} {file.kind.message}"
       outputs.FolderChanged(_) => "the output folder changed during the audit"
       key_search.TooManyKeys(_) => "the commit log has too many keys to search for at once"
     }

@@ -16,7 +16,7 @@ test "a failed read isn't taken for the end of a file"
   Fs.files["out/part-1"] = copy k1.bytes
   files = outputs.list("out", "log")
 
-  // The first read is of the file's encoding, and the second is of its lines.
+  // The first read is of the file's first bytes, and the second is of its lines.
   if each(false, true) { Disk.read_at_yielding.answer_next(:ok(0)) }
   Disk.read_at_yielding.answer_next(:failed(:denied))
   expect scan_files(CommitLog.new(), files, Markers {}, none) fails io.Error { reason: :denied, .. }

@@ -101,7 +101,7 @@ test "wide text with no mark is refused exactly if it starts with two ASCII char
     for second in 0..=0x80 {
       contents = wide.encode("{Char(u8(first))}{Char(u8(second))}id=")
       if [first, second].all(code => code is not 0 | 0x80) {
-        expect check_sample("part", contents) fails Unsearchable { encoding: :wide, .. }
+        expect check_sample("part", contents) fails RefusedFile { kind: :wide_text, .. }
       } else {
         expect check_sample("part", contents) succeeds
       }
@@ -267,7 +267,7 @@ test "a folder is refused if any of its files is packed, and is audited otherwis
 // The next three tests try the edges of each rule in full, which drawn folders seldom reach.
 fn expect_as_model(name: Str, contents: [u8]) {
   if model.is_packed(name, contents) {
-    expect check_sample(name, contents) fails Unsearchable { .. }
+    expect check_sample(name, contents) fails RefusedFile { .. }
   } else {
     expect check_sample(name, contents) succeeds
   }
