@@ -3,14 +3,14 @@ import cli
 import io
 import system
 import ./audit { Audit }
+import ./changes { Baseline }
 import ./commit_log { CommitLog }
-import ./refused_files
-import ./file_version
 import ./forms { Form }
 import ./key_search
 import ./keys { Key }
 import ./markers { Markers }
 import ./outputs
+import ./refused_files
 import ./report
 import ./streams
 
@@ -72,7 +72,6 @@ fn markers_of(options: Options) -> Markers {
 }
 
 data BadCommit { line: Int, problem: commit_log.Problem }
-data CommitLogChanged {}
 
 fn read_commit_log(file: io.File) -> CommitLog {
   // A line that's refused or can't be read isn't passed over.
@@ -151,14 +150,12 @@ fn scan_files(log: CommitLog, files: [io.WalkEntry], markers: Markers, partition
 
   var progress = Audit.new(log, markers, streams.assign(files.map(file => file.name), partition))
   for entry in files {
-    // A folder on the way may have been swapped for another, and be back by the last listing.
-    file = io.open(entry.path)
-    if file.stat() != entry.stat { fail outputs.FolderChanged {} }
+    file = changes.open_listed(entry)
     refused_files.check_searchable(file, entry.name)
-    file.fail_if_changed(() => file.each_line(line => {
+    changes.each_line(file, line => {
       refused_files.check_line(line, entry.name)
       progress.add_line(line)
-    }))
+    })
 
     progress.end_file()
   }
@@ -190,28 +187,22 @@ fn run_audit(log_path: Path, folder: Path, markers: Markers, partition: Form?) -
     identical(one, markers) and identical(other, partition)
   }
 
-  // The commit log can take long to read, and the folder may change meanwhile.
-  claim before read_commit_log { outputs.versions_of returned _ }
-  claim before scan_files { outputs.versions_of returned _ }
-  claim before outputs.check_unchanged(path, _, expected) {
-    path == folder and any scan_files(_, files, _, _) returned _ {
-      any outputs.versions_of(listed) returned versions {
-        identical(files, listed) and identical(versions, expected)
-      }
-    }
+  // The baseline is taken before anything is read, and checked between the scan and the report.
+  claim before read_commit_log { Baseline.new returned _ }
+  claim before Baseline.check_unchanged(baseline) {
+    baseline.folder == folder
+      and (any Baseline.new returned taken { identical(taken, baseline) })
+      and any scan_files(_, files, _, _) returned _ { identical(files, baseline.files) }
   }
 
-  claim before io.write_stdout { outputs.check_unchanged returned _ }
+  claim before io.write_stdout { Baseline.check_unchanged returned _ }
 
   log_file = io.open(log_path)
-  log_version = file_version.of_open(log_file)  // A pipe has none, and its bytes can't change.
-  files = outputs.list(folder, log_path)
-  versions = outputs.versions_of(files)
+  baseline = Baseline.new(log_file, log_path, folder)
   log = read_commit_log(log_file)
-  found = scan_files(log, files, markers, partition).ledger
-  if file_version.of(log_path) != log_version { fail CommitLogChanged {} }
-  outputs.check_unchanged(folder, log_path, versions)
-  io.write_stdout(report.render(found, files.map(file => file.name)))
+  found = scan_files(log, baseline.files, markers, partition).ledger
+  baseline.check_unchanged()
+  io.write_stdout(report.render(found, baseline.files.map(file => file.name)))
   found.passes()
 }
 
@@ -247,10 +238,9 @@ fn main() -> u8 {
     message: LogLine = match e {
       io.Error(error) => "{error}"
       BadCommit(bad) => "line {bad.line} of the commit log: {bad.problem.message}"
-      CommitLogChanged(_) => "the commit log changed during the audit"
+      changes.Changed(input) => input.message
       outputs.NotRegularFile(entry) => "the output {entry.name} isn't a regular file"
       refused_files.RefusedFile(file) => "the output {file.name} {file.kind.message}"
-      outputs.FolderChanged(_) => "the output folder changed during the audit"
       key_search.TooManyKeys(_) => "the commit log has too many keys to search for at once"
     }
 

@@ -1,11 +1,9 @@
 // Decides which files in the output folder are read, and in what order.
 import io
-import ./file_version { Version }
 
 const digits = ascii_set("0123456789")
 
 pub data NotRegularFile { name: Text }
-pub data FolderChanged {}
 
 // Reading a link could count a file twice, and skipping it could hide a duplicate, so it's refused.
 pub fn list(folder: Path, commit_log: Path) -> List<io.WalkEntry> {
@@ -36,16 +34,6 @@ pub fn list(folder: Path, commit_log: Path) -> List<io.WalkEntry> {
 spec fn is_let_off(entry: io.WalkEntry, commit_log: Path) -> Bool {
   entry.stat.kind is :folder
     or any io.is_same_file(one, other) returned true { one == entry.path and other == commit_log }
-}
-
-pub fn versions_of(files: [io.WalkEntry]) -> List<(Text, Version?)> {
-  files.map(file => (file.name, file_version.of(file.path)))
-}
-
-// Call this after reading the files, with their versions from before. One that was added or rotated
-// meanwhile hasn't been read, and could hide a duplicate.
-pub fn check_unchanged(folder: Path, commit_log: Path, versions: [(Text, Version?)]) {
-  if versions_of(list(folder, commit_log)) != versions { fail FolderChanged {} }
 }
 
 // Sorts paths folder by folder, with numbers by their value, so that part-9 comes before part-10.
