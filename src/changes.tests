@@ -1,8 +1,4 @@
-// The commit log or the output changes while the command runs.
-import file_details
-import io
 import sim
-import system
 import server/scenarios { CommandResult, run_command, write_file }
 import ./helpers {
   commits_to, failed, has_no_verdict, k1, k2, k3, log_of, log_text, output, passed, refused,

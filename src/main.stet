@@ -2,17 +2,14 @@
 import cli
 import io
 import system
-import ./audit { Audit }
 import ./changes { Baseline }
-import ./commit_log { CommitLog }
 import ./forms { Form }
 import ./key_search
-import ./keys { Key }
 import ./markers { Markers }
 import ./outputs
+import ./reading
 import ./refused_files
 import ./report
-import ./streams
 
 const exit_passed: u8 = 0
 const exit_failed: u8 = 1
@@ -71,103 +68,11 @@ fn markers_of(options: Options) -> Markers {
   }
 }
 
-data BadCommit { line: Int, problem: commit_log.Problem }
-
-fn read_commit_log(file: io.File) -> CommitLog {
-  // A line that's refused or can't be read isn't passed over.
-  claim if succeeds {
-    any io.File.reader(opened, _, _) returned _ { identical(opened, file) }
-  }
-
-  claim if succeeds {
-    io.Reader.each_line returned _ and CommitLog.add_line never failed
-  }
-
-  var log = CommitLog.new(), number = 0
-  file.reader().each_line(line => {
-    number += 1
-    log.add_line(line) catch problem { fail BadCommit { line: number, problem } }
-  })
-
-  log
-}
-
-fn scan_files(log: CommitLog, files: [io.WalkEntry], markers: Markers, partition: Form?) -> Audit {
-  claim if succeeds { identical(result.scanner.markers, markers) }
-  claim if succeeds {
-    result.ledger.streams == streams.assign(files.map(file => file.name), partition)
-  }
-
-  claim if succeeds {
-    every key: Key { result.ledger.window_of(key) == log.window_of.get(key) }
-  }
-
-  // Every file is opened and read once, without an error or a change.
-  claim if succeeds {
-    every entry in files {
-      any io.open(path) returned _ { path == entry.path }
-    }
-  }
-
-  claim if succeeds {
-    io.File.each_line.calls.size == files.size and result.files_read == files.size
-  }
-
-  claim if succeeds { io.File.fail_if_changed.calls.size == files.size }
-  claim if succeeds {
-    io.File.each_line never failed and io.File.fail_if_changed never failed
-  }
-
-  // Each is the very file that was listed, wherever its path has led since.
-  claim if succeeds {
-    every entry in files {
-      any io.open(path) returned opened {
-        path == entry.path and any io.File.stat(file) returned stat {
-          identical(file, opened) and stat == entry.stat
-        }
-      }
-    }
-  }
-
-  // None is of a kind that's known to hide its keys. Each is checked under its own name.
-  claim if succeeds {
-    every entry in files {
-      any io.open(path) returned opened {
-        path == entry.path and any refused_files.check_searchable(file, name) returned _ {
-          identical(file, opened) and name == entry.name
-        }
-      }
-    }
-  }
-
-  claim if succeeds {
-    refused_files.check_searchable.calls.size == files.size
-      and refused_files.check_searchable never failed
-  }
-
-  // No line of a saved report is counted as output.
-  claim before Audit.add_line(_, line) { not report.is_finding(line) }
-
-  var progress = Audit.new(log, markers, streams.assign(files.map(file => file.name), partition))
-  for entry in files {
-    file = changes.open_listed(entry)
-    refused_files.check_searchable(file, entry.name)
-    changes.each_line(file, line => {
-      refused_files.check_line(line, entry.name)
-      progress.add_line(line)
-    })
-
-    progress.end_file()
-  }
-
-  progress
-}
-
 // Prints the report, and returns whether the audit passed.
 fn run_audit(log_path: Path, folder: Path, markers: Markers, partition: Form?) -> Bool {
   // All that's printed is the report of the scan, and the result is that scan's verdict.
   claim if succeeds {
-    any scan_files returned scan {
+    any reading.scan_files returned scan {
       result == scan.ledger.passes() and any report.render(ledger, _) returned text {
         identical(ledger, scan.ledger) and io.printed() == text.bytes
       }
@@ -175,32 +80,32 @@ fn run_audit(log_path: Path, folder: Path, markers: Markers, partition: Form?) -
   }
 
   // The scan is of this commit log and of all this folder's files, which are checked afterward.
-  claim before scan_files(log, files, _, _) {
+  claim before reading.scan_files(log, files, _, _) {
     (any io.open(path) returned opened {
-      path == log_path and any read_commit_log(file) returned commits {
+      path == log_path and any reading.read_commit_log(file) returned commits {
         identical(file, opened) and identical(commits, log)
       }
     }) and any outputs.list(path, _) returned listed { path == folder and identical(listed, files) }
   }
 
-  claim before scan_files(_, _, one, other) {
+  claim before reading.scan_files(_, _, one, other) {
     identical(one, markers) and identical(other, partition)
   }
 
   // The baseline is taken before anything is read, and checked between the scan and the report.
-  claim before read_commit_log { Baseline.new returned _ }
+  claim before reading.read_commit_log { Baseline.new returned _ }
   claim before Baseline.check_unchanged(baseline) {
     baseline.folder == folder
       and (any Baseline.new returned taken { identical(taken, baseline) })
-      and any scan_files(_, files, _, _) returned _ { identical(files, baseline.files) }
+      and any reading.scan_files(_, files, _, _) returned _ { identical(files, baseline.files) }
   }
 
   claim before io.write_stdout { Baseline.check_unchanged returned _ }
 
   log_file = io.open(log_path)
   baseline = Baseline.new(log_file, log_path, folder)
-  log = read_commit_log(log_file)
-  found = scan_files(log, baseline.files, markers, partition).ledger
+  log = reading.read_commit_log(log_file)
+  found = reading.scan_files(log, baseline.files, markers, partition).ledger
   baseline.check_unchanged()
   io.write_stdout(report.render(found, baseline.files.map(file => file.name)))
   found.passes()
@@ -237,7 +142,7 @@ fn main() -> u8 {
   ) catch e {
     message: LogLine = match e {
       io.Error(error) => "{error}"
-      BadCommit(bad) => "line {bad.line} of the commit log: {bad.problem.message}"
+      reading.BadCommit(bad) => "line {bad.line} of the commit log: {bad.problem.message}"
       changes.Changed(input) => input.message
       outputs.NotRegularFile(entry) => "the output {entry.name} isn't a regular file"
       refused_files.RefusedFile(file) => "the output {file.name} {file.kind.message}"

@@ -1,7 +1,6 @@
 // The command line, and the exit code of an audit that can't be done.
-import system { FakeDisk }
 import server/scenarios { run_command, start_command }
-import ./helpers { has_no_verdict, k1, refused, with_passing_job }
+import ./helpers { has_no_verdict, refused, with_passing_job }
 
 test "input that can't be used gives no verdict" with scenarios {
   with_passing_job(() => {
@@ -9,17 +8,6 @@ test "input that can't be used gives no verdict" with scenarios {
     expect run_command("log x") == refused("\"x\": no such file or folder")
     expect run_command("log").exit_code == 2
   })
-}
-
-test "a failed read isn't taken for the end of a file"
-    with Fs, Disk, FileInfo, FileControl = FakeDisk.new() {
-  Fs.files["out/part-1"] = copy k1.bytes
-  files = outputs.list("out", "log")
-
-  // The first read is of the file's first bytes, and the second is of its lines.
-  if each(false, true) { Disk.read_at_yielding.answer_next(:ok(0)) }
-  Disk.read_at_yielding.answer_next(:failed(:denied))
-  expect scan_files(CommitLog.new(), files, Markers {}, none) fails io.Error { reason: :denied, .. }
 }
 
 test "a bad form, or an option that's given twice, gives no verdict" with scenarios {

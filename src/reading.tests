@@ -1,8 +1,9 @@
-// Reading the commit log and the output files, a line at a time.
+import system { FakeDisk }
 import server/scenarios { run_command, write_file }
 import ./helpers {
   expect_audit, has_no_verdict, k1, k2, log_of, output, passed, refused, with_passing_job,
 }
+import ./outputs
 
 test "a key is found wherever a read of its file ends" with scenarios {
   with_passing_job(() => {
@@ -68,4 +69,15 @@ test "a disk that fails at any point gives no verdict" with scenarios {
 
     panic("the command makes more calls than were tried")
   })
+}
+
+test "a failed read isn't taken for the end of a file"
+    with Fs, Disk, FileInfo, FileControl = FakeDisk.new() {
+  Fs.files["out/part-1"] = copy k1.bytes
+  files = outputs.list("out", "log")
+
+  // The file is read once for its kind, and then again for its lines.
+  if each(false, true) { Disk.read_at_yielding.answer_next(:ok(0)) }
+  Disk.read_at_yielding.answer_next(:failed(:denied))
+  expect scan_files(CommitLog.new(), files, Markers {}, none) fails io.Error { reason: :denied, .. }
 }
