@@ -45,7 +45,16 @@ pub fn Ledger.new(log: CommitLog, take file_streams: List<Stream>) -> Ledger {
 
 // Returns the place of the window's first watermark record in the stream.
 pub fn Ledger.watermark(self, stream: Stream, window: Str) -> Place? {
-  (try @watermarks.get(stream)).get(window)
+  find_watermark(@watermarks, stream, window)
+}
+
+// This takes only the watermarks, so that `record` can call it while it edits a commit.
+fn find_watermark(
+  watermarks: Map<Stream, Map<Text, Place>>,
+  stream: Stream,
+  window: Str,
+) -> Place? {
+  (try watermarks.get(stream)).get(window)
 }
 
 // Closes the window in the stream of the place's file.
@@ -98,8 +107,8 @@ pub fn Ledger.record(edit self, key: Key, place: Place) {
   }
 
   if edit @committed.get(key) is some(commit) {
-    is_closed = @watermarks.get(@streams[place.file]) is some(closed) and closed.has(commit.window)
-    commit.tally.record(Sighting { place, is_before_watermark: not is_closed })
+    watermark = find_watermark(@watermarks, @streams[place.file], commit.window)
+    commit.tally.record(Sighting { place, is_before_watermark: watermark is none })
   } else {
     @uncommitted.get_or_insert(key, Tally.new())
       .record(Sighting { place, is_before_watermark: false })
