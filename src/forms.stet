@@ -1,12 +1,11 @@
 // A form, such as `part-{name}-`, picks a name out of some text.
+import ./span { Span }
 
 const placeholder = `{name}`
 
 // `pieces` is what comes before the placeholder, split at each `*`, and `ending` is what follows
 // it.
 pub type Form { pub readonly pieces: List<List<u8>>, pub readonly ending: List<u8> }
-
-pub data Span { start: Size, end: Size }
 
 spec fn first_place(text: [u8], part: [u8], from: Int) -> Int? {
   decreases text.size + 1 - from

@@ -48,19 +48,19 @@ fn count(ledger: Ledger) -> Map<Text?, Counts> {
   for done, key in ledger.keys_in(:clean) {
     invariant adds_up(counts, ledger.streams.size, done, 0)
 
-    counts[partition_of(ledger, key)].clean += 1
+    counts[partition_of_key(ledger, key)].clean += 1
   }
 
   for done, key in ledger.keys_in(:early) {
     invariant adds_up(counts, ledger.streams.size, ledger.keys_in(:clean).size, done)
 
-    counts[partition_of(ledger, key)].early += 1
+    counts[partition_of_key(ledger, key)].early += 1
   }
 
   counts
 }
 
-fn partition_of(ledger: Ledger, key: Key) -> Text? {
+fn partition_of_key(ledger: Ledger, key: Key) -> Text? {
   copies = ledger.committed[key].tally.copies else panic("a clean or early key has been seen")
   ledger.streams[copies.first.file].partition_name()
 }

@@ -2,11 +2,12 @@
 part proofs/scanner
 
 import ./commit_log { CommitLog }
-import ./forms { Form, Span }
+import ./forms { Form }
 import ./key_search { KeySearch }
 import ./keys { Key }
 import ./ledger { Ledger }
 import ./markers { Markers }
+import ./span { Span }
 import ./streams { Stream }
 import ./tally { Place, Sighting }
 import ./text_rules { is_hex_at, is_in_window_name, occurs_at, watermark_of }
@@ -101,7 +102,7 @@ fn Scanner.scan_run(
   self,
   line: [u8],
   start: Place,
-  run: Run,
+  run: Span,
   window_name: Span?,
   edit ledger: Ledger,
 ) {
@@ -110,8 +111,8 @@ fn Scanner.scan_run(
     is_name_of_window(window_name, @markers.watermark, line)
   claim has_recorded(old ledger, ledger, @markers, line, start, run.start, run.end)
 
-  // A longer run, such as a SHA-256 digest, isn't an uncommitted key, and nor is a window's name or
-  // an ignored id. A committed key counts even there, or a replay could pass.
+  // A run of exactly 32 digits is a key, unless it's in a window's name or is an ignored id. A
+  // committed key counts even there, or a replay could pass.
   digits = line[run.start..run.end]
   if keys.parse(digits) is some(key) {
     proof short_run_has_one_key(line, run, key)
@@ -124,7 +125,8 @@ fn Scanner.scan_run(
     return
   }
 
-  // One key mustn't hide another that overlaps it. The tally drops a key's overlaps with itself.
+  // A longer run, such as a SHA-256 digest, isn't an uncommitted key, but it can hold committed
+  // ones. One mustn't hide another that overlaps it. The tally drops a key's overlaps with itself.
   proof longer_run_has_committed_keys(@markers, line, run)
   var from: Size = 0
   while @search.find(digits, from) is some(found) {
@@ -180,10 +182,8 @@ fn plain_watermark_in(line: [u8]) -> Str? {
   window.utf8()
 }
 
-data Run { start: Size, end: Size }
-
 // Returns the next whole run of hex digits that's long enough to hold a key.
-fn next_long_run(line: [u8], from: Size) -> Run? {
+fn next_long_run(line: [u8], from: Size) -> Span? {
   require from <= line.size
   proved require from == 0 or not is_hex_at(line, from)
   claim if result is some(run) { from <= run.start and is_long_run(line, run) }
@@ -196,7 +196,7 @@ fn next_long_run(line: [u8], from: Size) -> Run? {
 
     start = end + gap
     end = line.skip(start, hex_digits)
-    if end - start >= keys.digit_count { return Run { start, end } }
+    if end - start >= keys.digit_count { return Span { start, end } }
   }
 
   none

@@ -17,7 +17,7 @@ pub fn assign(paths: [Text], partition_form: Form?) -> List<Stream> {
   claim every file, stream in result {
     match partition_form {
       none => stream is :whole_folder
-      some(form) => match partition_of(paths[file], form) {
+      some(form) => match partition_in_path(paths[file], form) {
         some(name) => stream == :partition(name)
         none => stream == :lone_file(file)
       }
@@ -30,19 +30,19 @@ pub fn assign(paths: [Text], partition_form: Form?) -> List<Stream> {
       every j, other in paths {
         i == j
           or result[i] != result[j]
-          or (partition_of(one, form) is some(name) and partition_of(other, form) == name)
+          or (partition_in_path(one, form) is some(name) and partition_in_path(other, form) == name)
       }
     }
   }
 
   List.filled_by(paths.size, file => {
     form = partition_form else return :whole_folder
-    name = partition_of(paths[file], form) else return :lone_file(file)
+    name = partition_in_path(paths[file], form) else return :lone_file(file)
     :partition(name)
   })
 }
 
-fn partition_of(path: Str, form: Form) -> Text? {
+fn partition_in_path(path: Str, form: Form) -> Text? {
   claim match forms.name_in(form, system.raw_name_bytes(path)) {
     some((start, end)) => result is some(name)
       and name.bytes == system.escaped_name(system.raw_name_bytes(path)[start..end])

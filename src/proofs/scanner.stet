@@ -1,7 +1,7 @@
 // Why scanning a line's long runs of hex digits finds all of its keys.
 part of scanner
 
-spec fn is_long_run(line: [u8], run: Run) -> Bool {
+spec fn is_long_run(line: [u8], run: Span) -> Bool {
   run.start + 32 <= run.end <= line.size
     and not is_hex_at(line, run.start - 1)
     and not is_hex_at(line, run.end)
@@ -62,7 +62,7 @@ proof fn recorded_more(
   claim has_recorded(first, third, markers, line, start, 0, to)
 }
 
-proof fn short_run_has_one_key(line: [u8], run: Run, key: Key) {
+proof fn short_run_has_one_key(line: [u8], run: Span, key: Key) {
   require is_long_run(line, run), keys.parse(line[run.start..run.end]) == key
   claim run.end == run.start + 32
   claim every at in run.start..run.end {
@@ -78,7 +78,7 @@ proof fn short_run_has_one_key(line: [u8], run: Run, key: Key) {
   }
 }
 
-proof fn longer_run_has_committed_keys(markers: Markers, line: [u8], run: Run) {
+proof fn longer_run_has_committed_keys(markers: Markers, line: [u8], run: Span) {
   require is_long_run(line, run), keys.parse(line[run.start..run.end]) is none
   claim every at in run.start..run.end {
     every key: Key {
