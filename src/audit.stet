@@ -43,24 +43,24 @@ pub fn Audit.new(log: CommitLog, markers: Markers, take file_streams: List<Strea
   Audit { scanner: Scanner.new(log, markers), ledger: Ledger.new(log, file_streams) }
 }
 
-// The line that was added last, if this is its text.
-spec fn Audit.current_line(self, text: [u8]) -> Line {
-  require @files_read < @ledger.streams.size
+spec fn line_at(file_streams: [Stream], file: Size, number: Size, text: [u8]) -> Line {
+  require file < file_streams.size
 
-  Line { file: @files_read, number: @line_number, stream: @ledger.streams[@files_read], text }
+  Line { file, number, stream: file_streams[file], text }
 }
 
 pub fn Audit.add_line(edit self, text: [u8]) {
   require @files_read < @ledger.streams.size
   claim @files_read == old @files_read and @line_number == old @line_number + 1
-  claim @lines == old @lines + [@current_line(text)]
+  claim @lines == old @lines + [line_at(@ledger.streams, @files_read, @line_number, text)]
   claim every key: Key { @ledger.window_of(key) == (old @ledger).window_of(key) }
   claim identical(@scanner, old @scanner) and identical(@ledger.streams, old @ledger.streams)
 
   @line_number += 1
   @scanner.scan_line(text, Place { file: @files_read, line: @line_number, column: 1 }, edit @ledger)
-  @lines = proof_only(@lines + [@current_line(text)])
-  proof one_more_line(old @ledger, @ledger, @scanner.markers, old @lines, @current_line(text))
+  spec line = line_at(@ledger.streams, @files_read, @line_number, text)
+  @lines = proof_only(@lines + [line])
+  proof one_more_line(old @ledger, @ledger, @scanner.markers, old @lines, line)
 }
 
 pub fn Audit.end_file(edit self) {
